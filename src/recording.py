@@ -1,0 +1,253 @@
+"""The Python side of recording.stet: finds the lines that a loop could hold, and their literals."""
+import ast
+import codecs
+import keyword
+import math
+import re
+import warnings
+from decimal import Decimal
+from itertools import accumulate
+
+from stet import Hole, InvalidPython, Line, Literal, Number, Recording, Section, Template
+
+# A path such as "C:\Work" makes the parser warn, which is no concern of this tool.
+warnings.simplefilter("ignore")
+
+UNITS_LIMIT = 10**18  # The range of Units in recording.stet.
+STATEMENT_TAIL = re.compile(rb"\s*;?\s*(#.*)?")
+RESERVED_NAMES = {*keyword.kwlist, "range", "enumerate"}
+UNNAMED = Hole(None, False)
+
+
+def parse(source):
+    try:
+        tree = ast.parse(source.removeprefix("\ufeff"))
+    except SyntaxError as error:
+        raise InvalidPython(error.lineno, error.msg)
+
+    text = Source(source.encode())
+    return Recording(text.sections(tree), sorted(names_in(tree) | RESERVED_NAMES), text.line_break())
+
+
+def names_in(tree):
+    names = set()
+    for node in ast.walk(tree):
+        match node:
+            case ast.Constant() | ast.Attribute() | ast.keyword():
+                pass  # Their strings aren't variables, so `size=size` is allowed.
+            case ast.Global() | ast.Nonlocal():
+                names.update(node.names)
+            case _:
+                fields = (value for _, value in ast.iter_fields(node))
+                names.update(value.partition(".")[0] for value in fields if isinstance(value, str))
+    return names
+
+
+def blocks_in(tree):
+    """Yields each list of statements, except in a class, where a loop's variable would become a member."""
+    pending = [(tree, False)]
+    while pending:
+        node, is_in_class = pending.pop()
+        if isinstance(node, ast.ClassDef | ast.FunctionDef | ast.AsyncFunctionDef):
+            is_in_class = isinstance(node, ast.ClassDef)
+        for field in ("body", "orelse", "finalbody", "handlers", "cases"):
+            children = getattr(node, field, [])
+            pending.extend((child, is_in_class) for child in children)
+            if children and isinstance(children[0], ast.stmt) and not is_in_class:
+                yield children
+
+
+def logical_lines(block):
+    """Groups the statements that semicolons join."""
+    groups = []
+    for statement in block:
+        if groups and groups[-1][-1].end_lineno == statement.lineno:
+            groups[-1].append(statement)
+        else:
+            groups.append([statement])
+    return groups
+
+
+def is_action(statement):
+    if isinstance(statement, ast.Expr):
+        return not isinstance(statement.value, ast.Constant)  # That may be a docstring.
+    return isinstance(statement, ast.Assign | ast.AugAssign)
+
+
+def rows_inside_strings(tree):
+    """The rows, counted from 0, that begin inside a string, which indenting them would change."""
+    strings = (node for node in ast.walk(tree) if isinstance(node, ast.Constant | ast.JoinedStr))
+    return {row for node in strings for row in range(node.lineno, node.end_lineno)}
+
+
+def named_hole(word):
+    """A hole that's named after the last word of `setBrushSize` or `brush_size`."""
+    words = re.findall("[A-Z]?[a-z]+[0-9]*|[A-Z]+[0-9]*(?![a-z])", word or "")
+    return Hole(words[-1].lower(), False) if words else UNNAMED
+
+
+def label_of(node):
+    match node:
+        case ast.Name(id=label) | ast.Attribute(attr=label) | ast.Constant(value=str(label)):
+            return label
+
+
+def items_of(node):
+    """A container's items, each with its hole, or None for any other node."""
+    match node:
+        case ast.Tuple() | ast.List() | ast.Set():
+            return [(item, UNNAMED) for item in node.elts]
+        case ast.Dict():
+            items = []
+            for key, value in zip(node.keys, node.values):
+                items += [(key, UNNAMED), (value, named_hole(label_of(key)))]
+            return items
+
+
+def is_literal(node):
+    match node:
+        case ast.Constant() | ast.UnaryOp(ast.USub() | ast.UAdd(), ast.Constant(int() | float())):
+            return True
+    items = items_of(node)
+    return items is not None and all(is_literal(item) for item, _ in items)
+
+
+def literals_at(node, hole):
+    """Yields the node if it's a literal, and otherwise the literals inside it."""
+    if is_literal(node):
+        yield node, hole
+    else:
+        yield from literals_inside(node)
+
+
+def literals_at_bare(node, hole):
+    """The same, where a tuple may have no parentheses, and so can't be moved in one piece."""
+    return literals_inside(node) if isinstance(node, ast.Tuple) else literals_at(node, hole)
+
+
+def literals_inside(node):
+    """Yields the literals that a variable could replace.
+
+    It enters only the syntax that's listed. A lambda or a generator, for one, would read the variable too late.
+    """
+    match node:
+        case ast.Expr() | ast.Attribute() | ast.Await() | ast.Starred():
+            yield from literals_inside(node.value)
+        case ast.Assign(targets=[target, *_]) | ast.AugAssign(target=target):
+            yield from literals_inside(target)
+            yield from literals_at_bare(node.value, named_hole(label_of(target)))
+        case ast.Subscript():
+            yield from literals_inside(node.value)
+            yield from literals_at_bare(node.slice, UNNAMED)
+        case ast.BinOp():
+            yield from literals_at(node.left, Hole(None, True))
+            yield from literals_at(node.right, Hole(None, True))
+        case ast.Call():
+            yield from literals_inside(node.func)
+            label = label_of(node.func) or ""
+            is_setter = len(node.args) == 1 and label.lower().startswith("set")
+            for argument in node.args:
+                yield from literals_at(argument, named_hole(label[3:]) if is_setter else UNNAMED)
+            for argument in node.keywords:
+                yield from literals_at(argument.value, named_hole(argument.arg))
+        case _:
+            for item, hole in items_of(node) or []:
+                yield from literals_at(item, hole)
+
+
+def number_of(node):
+    """The literal's value, if a counter could produce it. None can produce -0.0 or a bool."""
+    value = ast.literal_eval(node)
+    if type(value) is int:
+        units, places = value, 0
+    elif type(value) is float and math.isfinite(value) and repr(value) != "-0.0":
+        digits = Decimal(repr(value))
+        places = max(1, -digits.as_tuple().exponent)
+        units = int(digits.scaleb(places))
+    else:
+        return None
+    return Number(units, places) if abs(units) < UNITS_LIMIT else None
+
+
+class Source:
+    """The recording's bytes, since ast counts columns in bytes. Rows are counted from 0."""
+
+    def __init__(self, data):
+        self.data = data
+        body = data.removeprefix(codecs.BOM_UTF8)
+        self.rows = body.splitlines()
+        self.row_starts = list(accumulate(map(len, body.splitlines(True)), initial=len(data) - len(body)))
+
+    def line_break(self):
+        found = re.search(rb"\r\n|\n|\r", self.data)
+        return found[0].decode() if found else "\n"
+
+    def text(self, start, end):
+        return self.data[start:end].decode()
+
+    def start(self, node):
+        return self.row_starts[node.lineno - 1] + node.col_offset
+
+    def end(self, node):
+        return self.row_starts[node.end_lineno - 1] + node.end_col_offset
+
+    def indent(self, row):
+        return re.match(rb"\s*", self.rows[row])[0].decode()
+
+    def sections(self, tree):
+        in_strings = rows_inside_strings(tree)
+        movable = {
+            group[0].lineno - 1: group
+            for block in blocks_in(tree)
+            for group in logical_lines(block)
+            if self.is_movable(group, in_strings)
+        }
+
+        sections, current, row = [], None, 0
+        while row < len(self.rows):
+            statements = movable.get(row, [])
+            last_row = statements[-1].end_lineno - 1 if statements else row
+            if statements or (self.rows[row].lstrip().startswith(b"#") and row not in in_strings):
+                if current is None or current.indent != self.indent(row):
+                    current = Section(self.indent(row), [])
+                    sections.append(current)
+                current.lines.append(self.line(row, last_row, statements))
+            elif self.rows[row].strip():
+                current = None
+            row = last_row + 1
+        return sections
+
+    def is_movable(self, statements, in_strings):
+        """Whether these are actions that have their rows to themselves, and can be indented."""
+        first, last = statements[0], statements[-1]
+        row = first.lineno - 1
+        return (
+            all(map(is_action, statements))
+            and first.col_offset == len(self.indent(row))
+            and not (row > 0 and self.rows[row - 1].endswith(b"\\"))
+            and STATEMENT_TAIL.fullmatch(self.rows[last.end_lineno - 1], last.end_col_offset)
+            and in_strings.isdisjoint(range(row, last.end_lineno))
+        )
+
+    def line(self, row, last_row, statements):
+        start = self.row_starts[row] + len(self.indent(row))
+        end = self.row_starts[last_row] + len(self.rows[last_row])
+        literals = [found for statement in statements for found in literals_inside(statement)]
+        return Line(start, end, not statements, *self.cut_out(start, end, literals))
+
+    def cut_out(self, start, end, literals):
+        """Splits a stretch of the source into a template and the literals that fill it."""
+        template, values = Template([], []), []
+        for node, hole in sorted(literals, key=lambda found: self.start(found[0])):
+            template.pieces.append(self.text(start, self.start(node)))
+            template.holes.append(hole)
+            values.append(self.literal(node))
+            start = self.end(node)
+        template.pieces.append(self.text(start, end))
+        return template, values
+
+    def literal(self, node):
+        start, end, items = self.start(node), self.end(node), items_of(node)
+        if items is None:
+            return Literal.atom(self.text(start, end), number_of(node))
+        return Literal.container(*self.cut_out(start, end, items), not isinstance(node, ast.Tuple))

@@ -1,0 +1,42 @@
+// Parses a recording with Python's ast. recording.py answers the port.
+import glue
+
+// The sum or the difference of two of these fits in an Int. Longer numbers are treated as text.
+pub type Units = Int where -1_000_000_000_000_000_000 < it < 1_000_000_000_000_000_000
+
+// Exactly `units / 10^places`. An int has no places, and a float has at least one.
+pub data Number { units: Units, places: Size }
+
+// Source text with holes in it. There's a hole between each piece and the next.
+pub data Template { pieces: List<Text>, holes: List<Hole> }
+
+pub data Hole {
+  name: Text?,       // A good name for a variable here, such as the argument's keyword.
+  is_operand: Bool,  // Whether arithmetic needs parentheses here.
+}
+
+pub type Literal =
+  | atom(text: Text, number: Number?)
+  | container(template: Template, items: List<Literal>, is_mutable: Bool)
+
+// A comment, or a logical line of calls and assignments. `start` and `end` are byte offsets, which
+// leave out the indentation and the line break.
+pub data Line {
+  start: Size,
+  end: Size,
+  is_comment: Bool,
+  template: Template,
+  values: List<Literal>,
+}
+
+// Lines that follow one another in one block, and could be moved into a loop.
+pub data Section { indent: Text, lines: List<Line> }
+
+// `names` has every name that a new variable mustn't take.
+pub data Recording { sections: List<Section>, names: List<Text>, line_break: Text }
+
+pub data InvalidPython { line_number: Int?, message: Text }
+
+pub port Parser {
+  parse(source: Str) readonly -> Recording fails InvalidPython | glue.LibraryError
+}
