@@ -1,0 +1,199 @@
+// Writes code as Python, and names the loops' variables.
+import ./code { Code, Variables }
+import ./recording { Template }
+
+const line_width = 88
+const counter_letters: [Str] = ["i", "j", "k"]
+const column_letters: [Str] = ["a", "b", "c", "d", "e", "f", "g", "h"]
+
+pub data Style { indent: Text, line_break: Text, taken_names: Frozen<Set<Text>> }
+
+pub fn Style.indented(self) -> Style { Style { ..self, indent: @indent + @indent_step() } }
+
+fn Style.indent_step(self) -> Str {
+  if @indent.has('\t') { "\t" } else { "    " }
+}
+
+// Leaves out the first line's indentation and the last line's break.
+pub fn Style.text_of(self, item: Code) -> Text {
+  var writer = Writer { style: self }
+  writer.write(item)
+  take writer.text
+}
+
+// Counts whole lines, with their indentation and breaks.
+pub fn Style.size_of(self, item: Code) -> Int {
+  @indent.size + @text_of(item).size + @line_break.size
+}
+
+type Scope { counter: Text?, columns: List<Text> }
+
+type Writer {
+  style: read Style,
+  text: Text = "",
+  depth: Size = 0,  // The levels of indentation beyond the style's.
+  scopes: List<Scope> = [],
+  names_in_scope: Set<Text> = Set(),
+}
+
+fn Writer.write(edit self, item: Code) {
+  match item.form {
+    :atom(text, _) | :comment(text) => @text.add(text)
+    :statement(pattern) | :container(pattern, _) => @write_template(pattern.template, item.children)
+    :counter(outward, places) => {
+      name = @scope(outward).counter else panic("a counter's loop has a counter")
+      @write_counter(name, item.children[0], item.children[1], places)
+    }
+    :cell(outward, column) => @text.add(@scope(outward).columns[column])
+    :rows => @write_rows(item.children)
+    :for_loop(variables) => @write_loop(variables, item.children[0], item.children[1..])
+  }
+}
+
+fn Writer.scope(self, outward: Size) -> read Scope { @scopes[@scopes.size - 1 - outward] }
+
+fn Writer.added_indent(self) -> Text { @style.indent_step().repeat(@depth) }
+
+fn Writer.new_line(edit self) {
+  @text.add("{@style.line_break}{@style.indent}{@added_indent()}")
+}
+
+// The width of the line that's being written.
+fn Writer.column(self) -> Int {
+  at = @text.find_last(@style.line_break.bytes[@style.line_break.size - 1])
+    else return @style.indent.size + @text.size
+  @text.size - at - 1
+}
+
+fn Writer.write_template(edit self, template: Template, values: [Code]) {
+  for at, piece in template.pieces {
+    if piece.has('\n') {
+      @text.add(piece.replace("\n", "\n{@added_indent()}"))
+    } else {
+      @text.add(piece)
+    }
+
+    if at == values.size { break }
+    if template.holes[at].is_operand { @write_operand(values[at]) } else { @write(values[at]) }
+  }
+}
+
+fn Writer.write_operand(edit self, item: Code) {
+  is_arithmetic = item.form is :counter(_, places)
+    and not (places == 0
+      and item.children[0].number()?.units == 0
+      and item.children[1].number()?.units == 1)
+  if is_arithmetic { @text.add("(") }
+  @write(item)
+  if is_arithmetic { @text.add(")") }
+}
+
+fn Writer.write_counter(edit self, name: Str, start: Code, step: Code, places: Size) {
+  has_start = start.number()?.units != 0
+  step_units = step.number()?.units
+  is_falling = step_units is some(units) and units < 0
+  if has_start {
+    if places > 0 { @text.add("(") }
+    @write(start)
+    @text.add(if is_falling { " - " } else { " + " })
+  } else if is_falling {
+    @text.add("-")
+  }
+
+  match step_units {
+    some(1 | -1) => {}
+    some(units) => @text.add("{units.abs()} * ")
+    none => {
+      @write_operand(step)
+      @text.add(" * ")
+    }
+  }
+
+  @text.add(name)
+  if places > 0 {
+    if has_start { @text.add(")") }
+    @text.add(" / 1" + "0".repeat(places))
+  }
+}
+
+// Puts a table on the current line if it fits, and otherwise fills lines of its own.
+fn Writer.write_rows(edit self, rows: [Code]) {
+  @depth += 1
+  texts = rows.map(row => @text_apart(row))
+  one_line = "[{texts.join(", ")}]"
+  if @column() + one_line.size + "):".size <= line_width and not one_line.has('\n') {
+    @depth -= 1
+    return @text.add(one_line)
+  }
+
+  @text.add("[")
+  for at, text in texts {
+    fits = at > 0 and @column() + text.size + " ,".size <= line_width and not text.has('\n')
+    if fits { @text.add(" ") } else { @new_line() }
+    @text.add("{text},")
+  }
+
+  @depth -= 1
+  @new_line()
+  @text.add("]")
+}
+
+fn Writer.text_apart(edit self, item: Code) -> Text {
+  written = replace(edit @text, "")
+  @write(item)
+  replace(edit @text, written)
+}
+
+fn Writer.write_loop(edit self, variables: Variables, source: Code, body: [Code]) {
+  outer_names = copy @names_in_scope
+  scope = Scope {
+    counter: if variables.has_counter { @take_name(counter_letters) } else { none },
+    columns: variables.columns.map(name => {
+      if name is some(word) { @take_name([word]) } else { @take_name(column_letters) }
+    }),
+  }
+
+  (before, after) = @header(scope)
+  @text.add(before)
+  @write(source)
+  @text.add(after)
+
+  @scopes.push(scope)
+  @depth += 1
+  for item in body {
+    @new_line()
+    @write(item)
+  }
+
+  @depth -= 1
+  _ = @scopes.pop()
+  @names_in_scope = outer_names
+}
+
+// The text before and after a loop's count or table.
+fn Writer.header(edit self, scope: Scope) -> (Text, Text) {
+  if scope.columns.is_empty() {
+    return ("for {scope.counter else @take_name(["_"])} in range(", "):")
+  }
+
+  names = scope.columns.join(", ")
+  counter = scope.counter else return ("for {names} in ", ":")
+  target = if scope.columns.size == 1 { names } else { "({names})" }
+  ("for {counter}, {target} in enumerate(", "):")
+}
+
+// Tries each stem by itself, and then with 2, 3 and so on after it.
+fn Writer.take_name(edit self, stems: [Str]) -> Text {
+  var number = 1
+  loop {
+    for stem in stems {
+      name = if number == 1 { "{stem}" } else { "{stem}{number}" }
+      if not @style.taken_names.has(name) and not @names_in_scope.has(name) {
+        @names_in_scope.add(name)
+        return name
+      }
+    }
+
+    number += 1
+  }
+}
