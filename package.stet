@@ -5,3 +5,5 @@ limits src/main.stet
   may run nothing
 
 foreign src/recording sandboxed
+
+foreign src/unroller sandboxed
