@@ -89,3 +89,19 @@ pub fn same(a: Code, b: Code) -> Bool { same_form(a, b) and all_same(a.children,
 pub fn all_same(a: [Code], b: [Code]) -> Bool {
   a.size == b.size and every at in 0..a.size { same(a[at], b[at]) }
 }
+
+// Lines or loops can only be rounds of one loop if they have the same shape, which is all that's
+// left of them without their values.
+pub fn shape_of(item: Code) -> Text {
+  if item.is_literal { return "?" }
+  label = match item.form {
+    :statement(pattern) | :container(pattern, _) => pattern.key
+    :atom(text, _) | :comment(text) => text
+    :counter(outward, _) => "counter {outward}"
+    :cell(outward, column) => "cell {outward} {column}"
+    :rows => "rows"
+    :for_loop(_) => "for"
+  }
+
+  "{label}({item.children.map(shape_of).join(",")})"
+}

@@ -1,0 +1,36 @@
+import ./helpers { lines_of, plain_style }
+
+fn folded(lines: [Text]) -> Text {
+  style = plain_style()
+  fold(lines_of(lines.join("\n")), style).map(part => style.text_of(part.code)).join("\n")
+}
+
+fn dabs(values: [Int]) -> List<Text> { values.map(value => "canvas.dab({value})") }
+
+test "a run folds only once that shortens it" {
+  expect folded(List.filled(6, "f()")) == "f()\n".repeat(6).trim()
+  expect folded(List.filled(7, "f()")) == "for _ in range(7):\n    f()"
+}
+
+test "a stray value is left out of a counter" {
+  expect folded(dabs([100, 200, 300, 400, 500, 600, 700, 801])) == """
+    for i in range(7):
+        canvas.dab(100 + 100 * i)
+    canvas.dab(801)
+    """
+}
+
+test "inner runs of different lengths fold into one outer loop" {
+  var lines = List<Text>()
+  for (color, count) in [("red", 5), ("tan", 5), ("blue", 8), ("gray", 4)] {
+    lines.push("brush.set_color('{color}')")
+    lines.append(dabs(List.filled_by(count, at => 10 * at)))
+  }
+
+  expect folded(lines) == """
+    for color, count in [('red', 5), ('tan', 5), ('blue', 8), ('gray', 4)]:
+        brush.set_color(color)
+        for i in range(count):
+            canvas.dab(10 * i)
+    """
+}
