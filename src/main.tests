@@ -1,0 +1,40 @@
+import server/scenarios { CommandResult, read_file, run_command, write_file }
+
+const blurs = "layer.blur(2)\nlayer.blur(2)\nlayer.blur(2)\n"
+const blur_loop = "for _ in range(3):\n    layer.blur(2)\n"
+
+fn with_tool(scene: fn()) {
+  scenarios.run(main, autostart: false, files: [("in.py", blurs)], scene)
+}
+
+test "the script is printed, or saved" with scenarios {
+  with_tool(() => {
+    expect run_command("in.py") == CommandResult { stdout: blur_loop }
+    expect run_command("in.py -o out.py") == CommandResult {}
+    expect read_file("out.py") == blur_loop
+  })
+}
+
+test "the recording isn't overwritten" with scenarios {
+  with_tool(() => {
+    expect run_command("in.py -o ./in.py")
+      == CommandResult { exit_code: 2, stderr: "macrofold: --out would overwrite the recording\n" }
+    expect read_file("in.py") == blurs
+  })
+}
+
+test "a recording that can't be read writes nothing" with scenarios {
+  with_tool(() => {
+    write_file("open.py", "f()\ng(\n")
+    write_file("latin.py", concat(["f('", [0xe9], "')"]))
+    expect run_command("open.py -o out.py") == CommandResult {
+      exit_code: 1,
+      stderr: "macrofold: open.py: line 2: '(' was never closed\n",
+    }
+
+    expect run_command("latin.py -o out.py").exit_code == 2
+    expect run_command("gone.py -o out.py")
+      == CommandResult { exit_code: 2, stderr: "macrofold: \"gone.py\": no such file or folder\n" }
+    expect read_file("out.py") is none
+  })
+}

@@ -1,0 +1,42 @@
+const three_dabs = "canvas.dab(10, size=5)\ncanvas.dab(20, size=5)\ncanvas.dab(30, size=5)\n"
+const dab_loop = "for i in range(3):\n    canvas.dab(10 + 10 * i, size=5)\n"
+
+test "what's around a run stays as it was" {
+  before = "#!/usr/bin/env python\nimport  canvas\n\n# Café wall\n"
+  after = "\n\ncanvas.save( 'a.png' )  # done"
+  expect fold(before + three_dabs + after) == before + dab_loop + after
+}
+
+test "a recording with nothing to fold is unchanged" {
+  source = each("", "\n", "f(1)\nf(2)\nf(3)\n", "# the same long comment\n".repeat(9))
+  expect fold(source) == source
+}
+
+test "line breaks and a byte-order mark are kept" {
+  line_break = each("\n", "\r\n", "\r")
+  mark = each("", "\u{feff}")
+  expect fold(mark + three_dabs.replace("\n", line_break))
+    == mark + dab_loop.replace("\n", line_break)
+  expect fold(three_dabs.trim()) == dab_loop.trim()
+}
+
+test "mixed line breaks don't let a longer loop through" {
+  source = "g()\r\n" + "f()\n".repeat(7)
+  expect fold(source) == source
+}
+
+test "a run folds inside a block, with the comments that repeat" {
+  source = "def macro(i):\n" + "\t# Blur\n\tlayer.blur(i)  # soft\n\n".repeat(3)
+  expect fold(source)
+    == "def macro(i):\n\tfor _ in range(3):\n\t\t# Blur\n\t\tlayer.blur(i)  # soft\n\n"
+}
+
+test "a comment that doesn't repeat isn't lost" {
+  expect fold(three_dabs + "canvas.dab(40, size=5)  # last\n")
+    == dab_loop + "canvas.dab(40, size=5)  # last\n"
+}
+
+test "a script that fails the check isn't returned" {
+  Unroller.unrolls_to.answer_next(false)
+  expect fold(three_dabs) fails UnrollsDifferently {}
+}
