@@ -4,8 +4,8 @@ import ./code { Code, Variables }
 import ./counter { Counter }
 
 // About how many bytes a counter's arithmetic takes, and the two uses of a column's name.
-pub const counter_width = 10
-const name_width = 8
+const counter_width = 10
+pub const name_width = 8
 
 // Each `period` items are one round. Returns none if the rounds differ in more than their values.
 pub fn loop_of(items: [Code], period: Size) -> Code? {

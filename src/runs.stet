@@ -2,18 +2,29 @@
 // is then rolled and measured.
 import ./repeats { Repeat }
 
+const max_stray_items = 3
+
 // `rounds` rounds of `period` items each.
 pub data Run { start: Size, period: Size, rounds: Size } where period > 0 and rounds >= 2
 
 pub fn Run.end(self) -> Size { @start + @period * @rounds }
 
-// The longest run from the repeat's start.
-pub fn whole(repeat: Repeat) -> Run {
-  Run {
-    start: repeat.start,
-    period: repeat.period,
-    rounds: (repeat.end - repeat.start) / repeat.period,
+// The repeat's longest runs, one for each place where a round might begin. Lines just outside the
+// real rounds can look like part of one, but seldom more than a few.
+pub fn longest_in(repeat: Repeat) -> List<Run> {
+  var found = List<Run>()
+  for skipped in 0..repeat.period {
+    size = repeat.end - repeat.start - skipped
+    if size >= 2 * repeat.period and min(skipped, size % repeat.period) <= max_stray_items {
+      found.push(Run {
+        start: repeat.start + skipped,
+        period: repeat.period,
+        rounds: size / repeat.period,
+      })
+    }
   }
+
+  found
 }
 
 pub fn all_in(repeat: Repeat) -> List<Run> {

@@ -5,6 +5,8 @@ import ./render { Style }
 import ./repeats
 import ./roll
 import ./runs { Run }
+import ./split
+import ./trends
 
 // In a repeat of up to this many items, every run is tried.
 const short_repeat_size = 10
@@ -27,18 +29,24 @@ pub fn fold(lines: [Code], style: Style) -> List<Part> {
 }
 
 fn foldings_in(parts: [Part], style: Style) -> List<Folding> {
-  var found = List<Folding>()
-  for repeat in repeats.find(parts.map(part => code.shape_of(part.code))) {
-    tried: List<Run> = if repeat.end - repeat.start <= short_repeat_size {
-      runs.all_in(repeat)
-    } else {
-      [runs.whole(repeat)]
+  items = parts.map(part => part.code)
+  var tried = List<Run>()
+  for repeat in repeats.find(items.map(code.shape_of)) {
+    if repeat.end - repeat.start <= short_repeat_size {
+      tried.append(runs.all_in(repeat))
+      continue
     }
 
-    found.append(tried.filter_map(run => folding_of(parts, run, style)))
+    for run in runs.longest_in(repeat) {
+      round_sizes =
+        parts[run.start..run.end()].chunks(run.period).map(round => round.sum(part => part.size))
+      var pieces = split.pieces_of(run, round_sizes, trends.of_run(items, run))
+      pieces.push_unique(run)
+      tried.append(pieces)
+    }
   }
 
-  found
+  tried.filter_map(run => folding_of(parts, run, style))
 }
 
 // Returns none unless the loop is shorter than the run.

@@ -34,3 +34,26 @@ test "inner runs of different lengths fold into one outer loop" {
             canvas.dab(10 * i)
     """
 }
+
+test "a long run is cut where its values change their ways" {
+  values = List.filled_by(30, at => 5 * at) + [71, 3, 98, 12] + List.filled_by(40, at => 900 - at)
+  expect folded(dabs(values)) == """
+    for i in range(30):
+        canvas.dab(5 * i)
+    for a in [71, 3, 98, 12]:
+        canvas.dab(a)
+    for i in range(40):
+        canvas.dab(900 - i)
+    """
+}
+
+test "a round begins where its values say, despite similar lines on both sides" {
+  rounds = List.filled_by(20, at => "move({at})\nline({2 * at})")
+  expect folded(["line(77)", rounds.join("\n"), "move(77)"]) == """
+    line(77)
+    for i in range(20):
+        move(i)
+        line(2 * i)
+    move(77)
+    """
+}

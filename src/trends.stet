@@ -1,0 +1,70 @@
+// Follows each value of a run from round to round.
+import ./code { Code }
+import ./counter
+import ./recording { Number }
+import ./roll
+import ./runs { Run }
+
+// How far each number in a value moved since the last round.
+type Step = List<Number>
+
+// The history of one value that isn't constant.
+pub type Trend {
+  values: List<Code>,
+  steps: List<Step?>,       // From each round to the next, or none if more than numbers changed.
+  steady_from: List<Size>,  // For each round, where the equal steps that lead to it began.
+  width_before: List<Int>,  // The running total of the values' widths.
+}
+
+pub fn of_run(items: [Code], run: Run) -> List<Trend> {
+  var found = List<Trend>()
+  for at in run.start..run.start + run.period {
+    collect(List.filled_by(run.rounds, round => items[at + round * run.period]), edit found)
+  }
+
+  found
+}
+
+fn collect(take column: List<Code>, edit found: List<Trend>) {
+  if roll.is_constant(column) { return }
+  if not roll.has_matching_parts(column) { return found.push(Trend(column)) }
+  for at in 0..column[0].children.size { collect(roll.parts_at(column, at), edit found) }
+}
+
+fn Trend.new(take values: List<Code>) -> Trend {
+  steps = List.filled_by(values.size - 1, round => step_between(values[round], values[round + 1]))
+  var steady_from: List<Size> = [0], width_before: List<Int> = [0]
+  for round, step in steps {
+    continues = round > 0 and steps[round - 1] == step
+    steady_from.push(
+      if step is none { round + 1 } else if continues { steady_from[round] } else { round }
+    )
+  }
+
+  for round, value in values { width_before.push(width_before[round] + value.width) }
+  Trend { values, steps, steady_from, width_before }
+}
+
+fn step_between(first: Code, second: Code) -> Step? {
+  if first.number() is some(number) {
+    return [try counter.step_between(number, try second.number())]
+  }
+
+  if not code.same_form(first, second) { return none }
+  var step: Step = []
+  for at, child in first.children { step.append(try step_between(child, second.children[at])) }
+  step
+}
+
+// How many counters the value needs in the rounds `start..end`, or none if it needs a table.
+pub fn Trend.counter_count(self, start: Size, end: Size) -> Int? {
+  require end - start >= 2
+
+  if @steady_from[end - 1] > start { return none }
+  count = (try @steps[start]).count(moved => moved.units != 0)
+  if count > 0 and end - start < counter.min_steady_count { none } else { count }
+}
+
+pub fn Trend.width(self, start: Size, end: Size) -> Int {
+  @width_before[end] - @width_before[start]
+}
