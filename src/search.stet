@@ -1,9 +1,9 @@
 // Looks for the loops that shorten a section the most.
 import ./choice { Offer }
 import ./code { Code }
+import ./parts { Part }
 import ./render { Style }
 import ./repeats
-import ./roll
 import ./runs { Run }
 import ./split
 import ./trends
@@ -11,71 +11,99 @@ import ./trends
 // In a repeat of up to this many items, every run is tried.
 const short_repeat_size = 10
 
-// A line or a loop, with the number of lines that it stands for and the size of its text.
-pub data Part { code: Code, line_count: Size, size: Int }
+// Each level multiplies the work. Deeper loops are still found, from the inside out.
+const max_lookahead = 2
 
-// A loop that could replace a run of parts.
-data Folding { run: Run, part: Part, saving: Int }
+pub fn fold(lines: [Code], style: Style, lookahead: Size = max_lookahead) -> List<Part> {
+  unfolded = lines.map(line => Part.of_line(line, style))
 
-pub fn fold(lines: [Code], style: Style) -> List<Part> {
-  var parts = lines.map(line => Part { code: line, line_count: 1, size: style.size_of(line) })
+  // Starting with the innermost loops suits rounds whose inner runs differ in length.
+  inside_out = fold_in_passes(unfolded, style, 0)
+  if lookahead == 0 { return inside_out }
 
-  // Each pass treats the last one's loops as lines, and so finds the repeats around them.
+  // Looking ahead suits inner loops that only pay once an outer loop shares them.
+  var foldings = Pass { parts: unfolded, style, lookahead }.foldings(), start = 0
+  for part in inside_out {
+    if part.line_count > 1 {
+      foldings.push(Folding { start, end: start + part.line_count, part })
+    }
+
+    start += part.line_count
+  }
+
+  if foldings.is_empty() { return unfolded }
+  fold_in_passes(with_best(unfolded, foldings), style, lookahead)
+}
+
+// Each pass treats the last one's loops as lines, and so finds the repeats around them.
+fn fold_in_passes(take start: List<Part>, style: Style, lookahead: Size) -> List<Part> {
+  var current = start
   loop {
-    foldings = foldings_in(parts, style)
-    if foldings.is_empty() { return parts }
-    parts = with_best(parts, foldings)
+    foldings = Pass { parts: current, style, lookahead }.foldings()
+    if foldings.is_empty() { return current }
+    current = with_best(current, foldings)
   }
 }
 
-fn foldings_in(parts: [Part], style: Style) -> List<Folding> {
-  items = parts.map(part => part.code)
-  var tried = List<Run>()
+// A loop that's shorter than the parts `start..end`, and could replace them.
+data Folding { start: Size, end: Size, part: Part }
+
+// `lookahead` is how many levels of loop bodies are folded before a loop is measured.
+type Pass { parts: [Part], style: read Style, lookahead: Size }
+
+fn Pass.foldings(self) -> List<Folding> {
+  items = @parts.map(part => part.code)
+  var found = List<Folding>()
   for repeat in repeats.find(items.map(code.shape_of)) {
     if repeat.end - repeat.start <= short_repeat_size {
-      tried.append(runs.all_in(repeat))
-      continue
-    }
-
-    for run in runs.longest_in(repeat) {
-      round_sizes =
-        parts[run.start..run.end()].chunks(run.period).map(round => round.sum(part => part.size))
-      var pieces = split.pieces_of(run, round_sizes, trends.of_run(items, run))
-      pieces.push_unique(run)
-      tried.append(pieces)
+      found.append(runs.all_in(repeat).filter_map(run => @folding_of(run)))
+    } else {
+      for run in runs.longest_in(repeat) { found.append(@foldings_within(items, run)) }
     }
   }
 
-  tried.filter_map(run => folding_of(parts, run, style))
+  found
 }
 
-// Returns none unless the loop is shorter than the run.
-fn folding_of(parts: [Part], run: Run, style: Style) -> Folding? {
-  replaced = parts[run.start..run.end()]
-  rolled = try roll.loop_of(replaced.map(part => part.code), run.period)
-  size = style.size_of(rolled)
-  saving = replaced.sum(part => part.size) - size
-  if saving <= 0 { return none }
-  Folding {
-    run,
-    part: Part { code: rolled, line_count: replaced.sum(part => part.line_count), size },
-    saving,
+fn Pass.foldings_within(self, items: [Code], run: Run) -> List<Folding> {
+  round_sizes = @parts[run.start..run.end()].chunks(run.period).map(total_size)
+  var pieces = split.pieces_of(run, round_sizes, trends.of_run(items, run))
+  pieces.push_unique(run)
+  pieces.filter_map(piece => @folding_of(piece))
+}
+
+fn Pass.folding_of(self, run: Run) -> Folding? {
+  replaced = @parts[run.start..run.end()]
+  var best = try Part.of_loop(replaced, run.period, @style)
+  if @nested_loop_of(replaced, run.period) is some(nested) and nested.size < best.size {
+    best = nested
   }
+
+  if best.size >= total_size(replaced) { return none }
+  Folding { start: run.start, end: run.end(), part: best }
 }
 
-fn with_best(parts: [Part], foldings: [Folding]) -> List<Part> {
+fn Pass.nested_loop_of(self, replaced: [Part], period: Size) -> Part? {
+  if @lookahead == 0 or period == 1 { return none }
+  body = fold(replaced[..period].map(part => part.code), @style.indented(), @lookahead - 1)
+  if body.size == period { none } else { Part.of_nested_loop(replaced, body, @style) }
+}
+
+fn total_size(run: [Part]) -> Int { run.sum(part => part.size) }
+
+fn with_best(current: [Part], foldings: [Folding]) -> List<Part> {
   offers = List.filled_by(foldings.size, id => {
-    folding = foldings[id]
-    Offer { start: folding.run.start, end: folding.run.end(), saving: folding.saving, id }
+    Folding { start, end, part } = foldings[id]
+    Offer { start, end, saving: total_size(current[start..end]) - part.size, id }
   })
 
   var folded = List<Part>(), done = 0
-  for offer in choice.best_of(offers, parts.size) {
-    folded.extend(parts[done..offer.start])
+  for offer in choice.best_of(offers, current.size) {
+    folded.extend(current[done..offer.start])
     folded.push(foldings[offer.id].part)
     done = offer.end
   }
 
-  folded.extend(parts[done..])
+  folded.extend(current[done..])
   folded
 }

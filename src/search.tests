@@ -57,3 +57,19 @@ test "a round begins where its values say, despite similar lines on both sides" 
     move(77)
     """
 }
+
+test "a loop's body is folded before the loop is judged" {
+  var lines = List<Text>()
+  for round in 0..4 {
+    lines.push("canvas.new_layer()")
+    lines.append(List.filled_by(6, at => "f({at + 100_000 * round})"))
+  }
+
+  // The first round's calls are too short to fold by themselves.
+  expect folded(lines) == """
+    for i in range(4):
+        canvas.new_layer()
+        for j in range(6):
+            f(100000 * i + j)
+    """
+}
