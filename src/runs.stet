@@ -9,6 +9,17 @@ pub data Run { start: Size, period: Size, rounds: Size } where period > 0 and ro
 
 pub fn Run.end(self) -> Size { @start + @period * @rounds }
 
+pub fn Run.round_at(self, item: Size) -> Size { (item - @start) / @period }
+
+// Takes a run that's counted in this one's rounds, and counts it in items.
+pub fn Run.regrouped(self, outer: Run) -> Run {
+  Run {
+    start: @start + outer.start * @period,
+    period: outer.period * @period,
+    rounds: outer.rounds,
+  }
+}
+
 // The repeat's longest runs, one for each place where a round might begin. Lines just outside the
 // real rounds can look like part of one, but seldom more than a few.
 pub fn longest_in(repeat: Repeat) -> List<Run> {

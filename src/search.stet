@@ -6,7 +6,7 @@ import ./render { Style }
 import ./repeats
 import ./runs { Run }
 import ./split
-import ./trends
+import ./trends { Trend }
 
 // In a repeat of up to this many items, every run is tried.
 const short_repeat_size = 10
@@ -65,9 +65,31 @@ fn Pass.foldings(self) -> List<Folding> {
   found
 }
 
+// In a grid, every line has the same shape, and only the values show where an outer round ends.
 fn Pass.foldings_within(self, items: [Code], run: Run) -> List<Folding> {
+  values = trends.of_run(items, run)
+  var outer_runs = Set<Run>(), nested = List<Folding>()
+  if @lookahead > 0 {
+    for cycle in values.flat_map(value => value.cycles()) {
+      outer_runs.extend(runs.longest_in(cycle).map(outer => run.regrouped(outer)))
+    }
+  }
+
+  for outer in outer_runs {
+    nested.append(@folded_pieces(outer, trends.of_run(items, outer), []))
+  }
+
+  @folded_pieces(run, values, nested) + nested
+}
+
+fn Pass.folded_pieces(self, run: Run, values: [Trend], nested: [Folding]) -> List<Folding> {
   round_sizes = @parts[run.start..run.end()].chunks(run.period).map(total_size)
-  var pieces = split.pieces_of(run, round_sizes, trends.of_run(items, run))
+  var pieces = split.pieces_of(run, round_sizes, values, nested.map(folding => split.Measured {
+    start: run.round_at(folding.start),
+    end: run.round_at(folding.end),
+    size: folding.part.size,
+  }))
+
   pieces.push_unique(run)
   pieces.filter_map(piece => @folding_of(piece))
 }

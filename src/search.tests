@@ -73,3 +73,54 @@ test "a loop's body is folded before the loop is judged" {
             f(100000 * i + j)
     """
 }
+
+fn grid(rows: Size, columns: Size, arguments: fn(Int, Int) -> Text) -> List<Text> {
+  List.filled_by(rows * columns, at => "canvas.dab({arguments(at / columns, at % columns)})")
+}
+
+test "a grid of one call becomes nested loops" {
+  (rows, columns) = (each(3, 4, 20), each(3, 5, 17))
+  expect folded(grid(rows, columns, (row, column) => "{10 * column}, {7 * row}")) == """
+    for i in range({rows}):
+        for j in range({columns}):
+            canvas.dab(10 * j, 7 * i)
+    """
+}
+
+test "a grid is found even if no value comes twice" {
+  expect folded(grid(9, 3, (row, column) => "{100 * row + column}")) == """
+    for i in range(9):
+        for j in range(3):
+            canvas.dab(100 * i + j)
+    """
+
+  starts = [40, 7, 93, 21, 60]
+  expect folded(grid(5, 4, (row, column) => "{starts[row] + column}")) == """
+    for start in [40, 7, 93, 21, 60]:
+        for i in range(4):
+            canvas.dab(start + i)
+    """
+}
+
+test "every pairing of two tables needs only those two" {
+  (colors, sizes) = (["red", "tan", "blue"], [1, 2, 4, 8])
+  expect folded(grid(3, 4, (row, column) => "color='{colors[row]}', size={sizes[column]}")) == """
+    for color in ['red', 'tan', 'blue']:
+        for size in [1, 2, 4, 8]:
+            canvas.dab(color=color, size=size)
+    """
+}
+
+test "three levels are found between irregular values" {
+  cube = List.filled_by(64, at => 100 * (at / 16) + 10 * (at / 4 % 4) + at % 4)
+  expect folded(dabs([71, 3, 98, 15] + cube + [8, 64, 5, 33])) == """
+    for a in [71, 3, 98, 15]:
+        canvas.dab(a)
+    for i in range(4):
+        for j in range(4):
+            for k in range(4):
+                canvas.dab(100 * i + 10 * j + k)
+    for a in [8, 64, 5, 33]:
+        canvas.dab(a)
+    """
+}

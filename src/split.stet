@@ -8,23 +8,31 @@ import ./trends { Trend }
 // This is on the low side, so that a doubtful piece gets measured.
 const header_size = "for a in []:\n".size
 
-// The best way found to write the rounds before some point. `loop_start` is where the loop that
-// ends there begins, if there is one.
-data Prefix { size: Int, loop_start: Size? }
+// A nested loop over the rounds `start..end`, which the pieces may leave room for.
+pub data Measured { start: Size, end: Size, size: Int }
+
+// The best way found to write the rounds before some point. It adds to the prefix `previous`.
+data Prefix { size: Int, previous: Size, adds_piece: Bool = false }
 
 // `round_sizes` has the size of each round's text as it stands.
-pub fn pieces_of(run: Run, round_sizes: [Int], values: [Trend]) -> List<Run> {
-  var prefixes: List<Prefix> = [Prefix { size: 0, loop_start: none }], starts = List<Size>()
+pub fn pieces_of(run: Run, round_sizes: [Int], values: [Trend], nested: [Measured]) -> List<Run> {
+  nested_by_end = nested.group_by(each => each.end)
+  var prefixes: List<Prefix> = [Prefix { size: 0, previous: 0 }], starts = List<Size>()
   for end in 1..=run.rounds {
     if end >= 2 { starts.push(end - 2) }
-    var best = Prefix { size: prefixes[end - 1].size + round_sizes[end - 1], loop_start: none }
+    var best = Prefix { size: prefixes[end - 1].size + round_sizes[end - 1], previous: end - 1 }
+    for measured in nested_by_end.get(end) else [] {
+      size = prefixes[measured.start].size + measured.size
+      if size < best.size { best = Prefix { size, previous: measured.start } }
+    }
+
     for start in starts {
       size = prefixes[start].size
         + header_size
         + round_sizes[start]
         + added_to_body(values, start, end)
         + table_size(values, start, end)
-      if size < best.size { best = Prefix { size, loop_start: start } }
+      if size < best.size { best = Prefix { size, previous: start, adds_piece: true } }
     }
 
     // Once a loop's table alone costs this much, starting a new loop here is at least as good.
@@ -61,17 +69,16 @@ fn table_size(values: [Trend], start: Size, end: Size) -> Int {
 fn trace_back(run: Run, prefixes: [Prefix]) -> List<Run> {
   var pieces = List<Run>(), end = run.rounds
   while end > 0 {
-    if prefixes[end].loop_start is some(start) {
+    start = prefixes[end].previous
+    if prefixes[end].adds_piece {
       pieces.push(Run {
         start: run.start + start * run.period,
         period: run.period,
         rounds: end - start,
       })
-
-      end = start
-    } else {
-      end -= 1
     }
+
+    end = start
   }
 
   pieces.reversed()

@@ -2,6 +2,7 @@
 import ./code { Code }
 import ./counter
 import ./recording { Number }
+import ./repeats { Repeat }
 import ./roll
 import ./runs { Run }
 
@@ -67,4 +68,29 @@ pub fn Trend.counter_count(self, start: Size, end: Size) -> Int? {
 
 pub fn Trend.width(self, start: Size, end: Size) -> Int {
   @width_before[end] - @width_before[start]
+}
+
+// The longer rhythms in a value, counted in rounds, as when the dabs of a grid start a new row.
+pub fn Trend.cycles(self) -> List<Repeat> {
+  // The values may come again, as in 0 5 9 0 5 9.
+  var found = repeats.find(@values.map(atoms_in))
+
+  // Or else the steps between them may, as in 0 5 9 20 25 29 40 45 49.
+  for repeat in repeats.find(@steps) { found.push(Repeat { ..repeat, end: repeat.end + 1 }) }
+
+  // Or else only the places where the step changes may, as in 0 1 2 70 72 74 31 32 33.
+  is_steady = List.filled_by(@steps.size - 1, at => @steady_from[at + 2] <= at)
+  for repeat in repeats.find(is_steady) {
+    inside = is_steady[repeat.start..repeat.end]
+    first = inside.find(true) else continue
+    last = inside.find_last_where(each => each) else continue
+    (start, end) = (repeat.start + first, repeat.start + last + 3)
+    if end - start >= 2 * repeat.period { found.push(Repeat { start, end, period: repeat.period }) }
+  }
+
+  found.filter(repeat => repeat.period > 1)
+}
+
+fn atoms_in(value: Code) -> List<Text> {
+  if value.form is :atom(text, _) { [text] } else { value.children.flat_map(atoms_in) }
 }
