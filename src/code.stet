@@ -1,6 +1,6 @@
 // One tree for recorded lines and new loops alike. A loop's count and table are just more values,
 // so loops fold into outer loops in the same way that lines do.
-import ./recording { Hole, Line, Literal, Number, Template, Units }
+import ./recording { Line, Literal, Number, Template, Units }
 
 pub type Code = Frozen<Node>
 
@@ -20,7 +20,8 @@ pub type Form =
   | comment(Text)
   | counter(outward: Size, places: Size)  // Its children are the start and the step.
   | cell(outward: Size, column: Size)
-  | rows
+  | rows  // A table. If it has one column, its children are plain values.
+  | row
   | for_loop(Variables)  // Its children are the count or the rows, and then the body.
 
 // `key` leaves out the spaces around values, which a recorder may add to line up its columns.
@@ -30,8 +31,8 @@ pub data Pattern { template: Template, key: Text }
 pub data Variables { has_counter: Bool, columns: List<Text?> }
 
 pub fn node(take form: Form, take children: List<Code> = []) -> Code {
-  is_literal =
-    form is :atom(_, _) | :container(_, _) | :rows and children.all(child => child.is_literal)
+  is_literal = form is :atom(_, _) | :container(_, _) | :rows | :row
+    and children.all(child => child.is_literal)
   is_mutable = form is :container(_, true) or children.any(child => child.is_mutable)
   width = if form is :atom(text, _) {
     text.size + ", ".size
@@ -43,14 +44,6 @@ pub fn node(take form: Form, take children: List<Code> = []) -> Code {
 }
 
 pub fn integer(units: Units) -> Code { node(:atom("{units}", Number { units, places: 0 })) }
-
-// The form of a tuple of two or more items.
-pub fn tuple_form(size: Size) -> Form {
-  pieces: List<Text> =
-    List.filled_by(size + 1, at => if at == 0 { "(" } else if at < size { ", " } else { ")" })
-  holes = List.filled(size, Hole { name: none, is_operand: false })
-  :container(pattern_of(Template { pieces, holes }), false)
-}
 
 pub fn from_line(line: Line) -> Code {
   if line.is_comment { return node(:comment(line.template.pieces[0])) }
@@ -100,6 +93,7 @@ pub fn shape_of(item: Code) -> Text {
     :counter(outward, _) => "counter {outward}"
     :cell(outward, column) => "cell {outward} {column}"
     :rows => "rows"
+    :row => "row"
     :for_loop(_) => "for"
   }
 

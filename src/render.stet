@@ -28,12 +28,15 @@ pub fn Style.size_of(self, item: Code) -> Int {
 
 type Scope { counter: Text?, columns: List<Text> }
 
+// `number_by_stem` saves a wide table from trying every earlier number for each column.
+type Names { in_scope: Set<Text> = Set(), number_by_stem: Map<Text, Int> = Map() }
+
 type Writer {
   style: read Style,
   text: Text = "",
   depth: Size = 0,  // The levels of indentation beyond the style's.
   scopes: List<Scope> = [],
-  names_in_scope: Set<Text> = Set(),
+  names: Names = Names {},
 }
 
 fn Writer.write(edit self, item: Code) {
@@ -45,7 +48,8 @@ fn Writer.write(edit self, item: Code) {
       @write_counter(name, item.children[0], item.children[1], places)
     }
     :cell(outward, column) => @text.add(@scope(outward).columns[column])
-    :rows => @write_rows(item.children)
+    :rows => @write_list("[", @texts_inside(item.children), "]")
+    :row => @write_row(item.children)
     :for_loop(variables) => @write_loop(variables, item.children[0], item.children[1..])
   }
 }
@@ -116,36 +120,59 @@ fn Writer.write_counter(edit self, name: Str, start: Code, step: Code, places: S
   }
 }
 
-// Puts a table on the current line if it fits, and otherwise fills lines of its own.
-fn Writer.write_rows(edit self, rows: [Code]) {
-  @depth += 1
-  texts = rows.map(row => @text_apart(row))
-  one_line = "[{texts.join(", ")}]"
-  if @column() + one_line.size + "):".size <= line_width and not one_line.has('\n') {
-    @depth -= 1
-    return @text.add(one_line)
+fn Writer.write_row(edit self, cells: [Code]) {
+  if cells.all(cell => cell.form is not :rows) {
+    return @write_list("(", @texts_inside(cells), ")")
   }
 
-  @text.add("[")
+  // An inner table breaks its own lines.
+  for at, cell in cells {
+    @text.add(if at == 0 { "(" } else { ", " })
+    @write(cell)
+  }
+
+  @text.add(")")
+}
+
+// The items' texts, as they'd be one level further in.
+fn Writer.texts_inside(edit self, items: [Code]) -> List<Text> {
+  written = replace(edit @text, "")
+  @depth += 1
+  texts = items.map(item => {
+    @new_line()
+    start = @text.size
+    @write(item)
+    copy replace(edit @text, "")[start..]
+  })
+
+  @depth -= 1
+  @text = written
+  texts
+}
+
+fn Writer.fits(self, text: Str) -> Bool {
+  @column() + text.size <= line_width and not text.has('\n')
+}
+
+// Puts a list on the current line if it fits, and otherwise fills lines of its own.
+fn Writer.write_list(edit self, open: Str, texts: [Text], close: Str) {
+  one_line = "{open}{texts.join(", ")}{close}"
+  if @fits("{one_line}):") { return @text.add(one_line) }
+
+  @text.add(open)
+  @depth += 1
   for at, text in texts {
-    fits = at > 0 and @column() + text.size + " ,".size <= line_width and not text.has('\n')
-    if fits { @text.add(" ") } else { @new_line() }
+    if at > 0 and @fits(" {text},") { @text.add(" ") } else { @new_line() }
     @text.add("{text},")
   }
 
   @depth -= 1
   @new_line()
-  @text.add("]")
-}
-
-fn Writer.text_apart(edit self, item: Code) -> Text {
-  written = replace(edit @text, "")
-  @write(item)
-  replace(edit @text, written)
+  @text.add(close)
 }
 
 fn Writer.write_loop(edit self, variables: Variables, source: Code, body: [Code]) {
-  outer_names = copy @names_in_scope
+  outer_names = copy @names
   scope = Scope {
     counter: if variables.has_counter { @take_name(counter_letters) } else { none },
     columns: variables.columns.map(name => {
@@ -153,11 +180,7 @@ fn Writer.write_loop(edit self, variables: Variables, source: Code, body: [Code]
     }),
   }
 
-  (before, after) = @header(scope)
-  @text.add(before)
-  @write(source)
-  @text.add(after)
-
+  @write_header(scope, source)
   @scopes.push(scope)
   @depth += 1
   for item in body {
@@ -167,29 +190,44 @@ fn Writer.write_loop(edit self, variables: Variables, source: Code, body: [Code]
 
   @depth -= 1
   _ = @scopes.pop()
-  @names_in_scope = outer_names
+  @names = outer_names
 }
 
-// The text before and after a loop's count or table.
-fn Writer.header(edit self, scope: Scope) -> (Text, Text) {
+fn Writer.write_header(edit self, scope: Scope, source: Code) {
   if scope.columns.is_empty() {
-    return ("for {scope.counter else @take_name(["_"])} in range(", "):")
-  }
+    counter = scope.counter else @take_name(["_"])
+    @text.add("for {counter} in range(")
+    @write(source)
+    @text.add("):")
+  } else if scope.counter is some(counter) {
+    @text.add("for {counter}, ")
+    if scope.columns is [name] { @text.add(name) } else { @write_list("(", scope.columns, ")") }
+    @text.add(" in enumerate(")
+    @write(source)
+    @text.add("):")
+  } else {
+    @text.add("for ")
+    names = scope.columns.join(", ")
+    if scope.columns.size == 1 or @fits("{names} in [") {
+      @text.add(names)
+    } else {
+      @write_list("(", scope.columns, ")")
+    }
 
-  names = scope.columns.join(", ")
-  counter = scope.counter else return ("for {names} in ", ":")
-  target = if scope.columns.size == 1 { names } else { "({names})" }
-  ("for {counter}, {target} in enumerate(", "):")
+    @text.add(" in ")
+    @write(source)
+    @text.add(":")
+  }
 }
 
 // Tries each stem by itself, and then with 2, 3 and so on after it.
 fn Writer.take_name(edit self, stems: [Str]) -> Text {
-  var number = 1
+  edit number = @names.number_by_stem.get_or_insert(stems[0], 1)
   loop {
     for stem in stems {
       name = if number == 1 { "{stem}" } else { "{stem}{number}" }
-      if not @style.taken_names.has(name) and not @names_in_scope.has(name) {
-        @names_in_scope.add(name)
+      if not @style.taken_names.has(name) and not @names.in_scope.has(name) {
+        @names.in_scope.add(name)
         return name
       }
     }

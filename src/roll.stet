@@ -40,13 +40,9 @@ fn Header.source(self, rounds: Size) -> Code {
   match @columns {
     [] => code.integer(rounds)
     [only] => code.node(:rows, only)
-    else => {
-      form = code.tuple_form(@columns.size)
-      code.node(
-        :rows,
-        List.filled_by(rounds, round => code.node(form, @columns.map(column => column[round]))),
-      )
-    }
+    else => code.node(:rows, List.filled_by(rounds, round => {
+      code.node(:row, @columns.map(column => column[round]))
+    }))
   }
 }
 
@@ -112,7 +108,7 @@ fn part_name(item: Code, at: Size) -> Text? {
     :statement(pattern) | :container(pattern, _) => pattern.template.holes[at].name
     :counter(_, _) => if at == 0 { "start" } else { "step" }
     :for_loop(variables) => if variables.columns.is_empty() { "count" } else { "rows" }
-    :atom(_, _) | :comment(_) | :cell(_, _) | :rows => none
+    :atom(_, _) | :comment(_) | :cell(_, _) | :rows | :row => none
   }
 }
 

@@ -67,3 +67,12 @@ test "a long table fills lines of its own" {
   expect flat("f({word}) | f({word}) | f({word}) | f(0)")
     == "for a in [ | {word}, {word}, | {word}, 0, | ]: | f(a)"
 }
+
+test "so do a long row and a long list of names" {
+  calls = [100, 500].map(first => "f({List.filled_by(40, at => "{first + at}").join(", ")})")
+  wide = rolled(calls.join(" | ")) else panic("the calls roll")
+
+  // Only the call is still long, since it keeps its recorded layout.
+  long_lines = plain_style().text_of(wide).lines().filter(line => line.size > 88)
+  expect long_lines is [call] and call.starts_with("    f(a, b, ")
+}

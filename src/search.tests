@@ -1,3 +1,4 @@
+import random
 import ./helpers { lines_of, plain_style }
 
 fn folded(lines: [Text]) -> Text {
@@ -123,4 +124,14 @@ test "three levels are found between irregular values" {
     for a in [8, 64, 5, 33]:
         canvas.dab(a)
     """
+}
+
+test "a grid of irregular values gets a table for each row, and not a variable for each column" {
+  var rng = random.new(1)
+  colors = List.filled_by(900, _ => ["red", "tan", "blue"][rng.below(3)])
+  lines =
+    folded(grid(30, 30, (row, column) => "{column}, {row}, '{colors[30 * row + column]}'")).lines()
+  expect lines[0] == "for i, rows in enumerate(["
+  expect lines.last_items(2) == ["    for j, a in enumerate(rows):", "        canvas.dab(j, i, a)"]
+  expect lines.all(line => line.size <= 88)
 }
