@@ -1,0 +1,10 @@
+#!/bin/sh
+# Folds a recording of 40,000 lines with the built program.
+set -e
+awk 'BEGIN { for (y = 0; y < 200; y++) for (x = 0; x < 200; x++) print "canvas.dab(" 5 * x ", " 7 * y ")" }' > grid.py
+"$PROGRAM" grid.py -o folded.py
+diff - folded.py <<'END'
+for i in range(200):
+    for j in range(200):
+        canvas.dab(5 * j, 7 * i)
+END
