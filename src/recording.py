@@ -4,6 +4,7 @@ import codecs
 import keyword
 import math
 import re
+import sys
 import warnings
 from decimal import Decimal
 from itertools import accumulate
@@ -13,9 +14,12 @@ from stet import Hole, InvalidPython, Line, Literal, Number, Recording, Section,
 # A path such as "C:\Work" makes the parser warn, which is no concern of this tool.
 warnings.simplefilter("ignore")
 
+# Python runs chains of calls that are some 3,000 nodes deep, and each node takes a few frames here.
+sys.setrecursionlimit(15_000)
+
 UNITS_LIMIT = 10**18  # The range of Units in recording.stet.
 STATEMENT_TAIL = re.compile(rb"\s*;?\s*(#.*)?")
-RESERVED_NAMES = {*keyword.kwlist, "range", "enumerate"}
+LOOP_BUILTINS = {"range", "enumerate"}
 UNNAMED = Hole(None, False)
 
 
@@ -26,21 +30,30 @@ def parse(source):
         raise InvalidPython(error.lineno, error.msg)
 
     text = Source(source.encode())
-    return Recording(text.sections(tree), sorted(names_in(tree) | RESERVED_NAMES), text.line_break())
+    read, bound = names_in(tree)
+    return Recording(
+        sections=text.sections(tree),
+        names=sorted({*read, *bound, *keyword.kwlist, *LOOP_BUILTINS}),
+        hides_builtins=not bound.isdisjoint(LOOP_BUILTINS),
+        line_break=text.line_break(),
+    )
 
 
 def names_in(tree):
-    names = set()
+    """Returns the names that are read, and those that are given a meaning."""
+    read, bound = set(), set()
     for node in ast.walk(tree):
         match node:
             case ast.Constant() | ast.Attribute() | ast.keyword():
                 pass  # Their strings aren't variables, so `size=size` is allowed.
+            case ast.Name(name, ast.Load()):
+                read.add(name)
             case ast.Global() | ast.Nonlocal():
-                names.update(node.names)
+                bound.update(node.names)
             case _:
                 fields = (value for _, value in ast.iter_fields(node))
-                names.update(value.partition(".")[0] for value in fields if isinstance(value, str))
-    return names
+                bound.update(value.partition(".")[0] for value in fields if isinstance(value, str))
+    return read, bound
 
 
 def blocks_in(tree):

@@ -32,8 +32,12 @@ pub data Line {
 // Lines that follow one another in one block, and could be moved into a loop.
 pub data Section { indent: Text, lines: List<Line> }
 
-// `names` has every name that a new variable mustn't take.
-pub data Recording { sections: List<Section>, names: List<Text>, line_break: Text }
+pub data Recording {
+  sections: List<Section>,
+  names: List<Text>,     // Every name that a new variable mustn't take.
+  hides_builtins: Bool,  // Whether it has a `range` or an `enumerate` of its own.
+  line_break: Text,
+}
 
 pub data InvalidPython { line_number: Int?, message: Text }
 

@@ -6,12 +6,21 @@ const line_width = 88
 const counter_letters: [Str] = ["i", "j", "k"]
 const column_letters: [Str] = ["a", "b", "c", "d", "e", "f", "g", "h"]
 
-pub data Style { indent: Text, line_break: Text, taken_names: Frozen<Set<Text>> }
+pub data Style {
+  indent: Text,
+  line_break: Text,
+  taken_names: Frozen<Set<Text>>,
+  hides_builtins: Bool = false,
+}
 
 pub fn Style.indented(self) -> Style { Style { ..self, indent: @indent + @indent_step() } }
 
 fn Style.indent_step(self) -> Str {
   if @indent.has('\t') { "\t" } else { "    " }
+}
+
+fn Style.builtin(self, name: Str) -> Text {
+  if @hides_builtins { "__import__('builtins').{name}" } else { name }
 }
 
 // Leaves out the first line's indentation and the last line's break.
@@ -196,13 +205,13 @@ fn Writer.write_loop(edit self, variables: Variables, source: Code, body: [Code]
 fn Writer.write_header(edit self, scope: Scope, source: Code) {
   if scope.columns.is_empty() {
     counter = scope.counter else @take_name(["_"])
-    @text.add("for {counter} in range(")
+    @text.add("for {counter} in {@style.builtin("range")}(")
     @write(source)
     @text.add("):")
   } else if scope.counter is some(counter) {
     @text.add("for {counter}, ")
     if scope.columns is [name] { @text.add(name) } else { @write_list("(", scope.columns, ")") }
-    @text.add(" in enumerate(")
+    @text.add(" in {@style.builtin("enumerate")}(")
     @write(source)
     @text.add("):")
   } else {

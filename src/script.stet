@@ -18,7 +18,13 @@ pub fn fold(source: Str) -> Text {
   taken_names = Frozen.of(Set.of(parsed.names))
   var loops = List<Replacement>()
   for section in parsed.sections {
-    style = Style { indent: section.indent, line_break: parsed.line_break, taken_names }
+    style = Style {
+      indent: section.indent,
+      line_break: parsed.line_break,
+      taken_names,
+      hides_builtins: parsed.hides_builtins,
+    }
+
     loops.append(loops_in(section, style))
   }
 

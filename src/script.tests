@@ -40,3 +40,19 @@ test "a script that fails the check isn't returned" {
   Unroller.unrolls_to.answer_next(false)
   expect fold(three_dabs) fails UnrollsDifferently {}
 }
+
+test "a loop doesn't call the recording's own range" {
+  own = each(
+    "range = doc.selection()\n",
+    "from colors import span as range\n",
+    "def range(): pass\n",
+  )
+  expect fold(own + "canvas.undo()\n".repeat(9))
+    == own + "for _ in __import__('builtins').range(9):\n    canvas.undo()\n"
+  expect fold("f(range(2))\n" + three_dabs) == "f(range(2))\n" + dab_loop
+}
+
+test "a long chain of calls doesn't stop the rest from folding" {
+  chain = each("pen" + ".line_to(1, 2)".repeat(1400), "if a: f()" + "\nelif a: f()".repeat(1400))
+  expect fold("{chain}\n{three_dabs}") == "{chain}\n{dab_loop}"
+}

@@ -1,10 +1,14 @@
 """The Python side of unroller.stet. It compares syntax trees, and runs neither script."""
 import ast
 import operator
+import sys
 import warnings
 
 # A path such as "C:\Work" makes the parser warn, which is no concern of this tool.
 warnings.simplefilter("ignore")
+
+# Python runs chains of calls that are some 3,000 nodes deep, and each node takes a few frames here.
+sys.setrecursionlimit(15_000)
 
 ARITHMETIC = {
     ast.Add: operator.add,
@@ -23,12 +27,31 @@ def unrolls_to(script, recording):
     except SyntaxError:
         return False
 
-    unroller = Unroller(variables_in(recorded))
+    # The parser accepts more nested loops than the compiler does.
+    if not compiles(script) and compiles(recording):
+        return False
+
+    unroller = Unroller(recorded)
     return are_identical(unroller.block(folded.body, {}), unroller.block(recorded.body, {}))
+
+
+def compiles(source):
+    try:
+        compile(source.encode(), "script", "exec")
+    except SyntaxError:
+        return False
+    return True
 
 
 def variables_in(tree):
     return {node.id for node in ast.walk(tree) if isinstance(node, ast.Name)}
+
+
+def name_defined_by(node):
+    match node:
+        case ast.Name(name, ast.Store()) | ast.arg(name) | ast.alias(asname=str(name)) | ast.MatchMapping(rest=name):
+            return name
+    return getattr(node, "name", None)
 
 
 def are_identical(a, b):
@@ -43,8 +66,9 @@ def are_identical(a, b):
 class Unroller:
     """Turns syntax into plain data. A number is itself, and any other node is a tuple of its type and fields."""
 
-    def __init__(self, recorded_variables):
-        self.recorded_variables = recorded_variables
+    def __init__(self, recorded):
+        self.recorded_variables = variables_in(recorded)
+        self.redefined = set(map(name_defined_by, ast.walk(recorded)))
 
     def is_new_loop(self, node):
         if not isinstance(node, ast.For) or node.orelse:
@@ -62,11 +86,15 @@ class Unroller:
                 unrolled.append(self.data(node, values))
         return unrolled
 
+    def is_builtin(self, function, name):
+        written = ast.unparse(function)
+        return written == f"__import__('builtins').{name}" or (written == name and name not in self.redefined)
+
     def rows(self, source, values):
         match source:
-            case ast.Call(ast.Name("range"), [count], []):
+            case ast.Call(function, [count], []) if self.is_builtin(function, "range"):
                 return range(self.data(count, values))
-            case ast.Call(ast.Name("enumerate"), [table], []):
+            case ast.Call(function, [table], []) if self.is_builtin(function, "enumerate"):
                 return [(ast.Tuple, [at, row]) for at, row in enumerate(self.rows(table, values))]
         return items_of(self.data(source, values))
 

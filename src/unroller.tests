@@ -32,3 +32,15 @@ test "a loop can't take a recorded name, and a recorded loop stays a loop" {
 }
 
 test "a script that isn't Python is refused" { expect not unrolls("for i in range(2):", "f(0)") }
+
+test "a loop over the recording's own range is refused" {
+  expect unrolls(
+    "range = g\nfor i in range(2): f(i)",
+    "range = g; f(0); f(1)",
+  ) fails glue.LibraryError { .. }
+}
+
+test "a loop that's nested too deeply for Python is refused" {
+  blocks = List.filled_by(20, depth => "with a:\n" + " ".repeat(depth + 1)).join("")
+  expect not unrolls(blocks + "for i in range(2): f(i)", blocks + "f(0); f(1)")
+}
