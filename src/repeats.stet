@@ -1,7 +1,7 @@
 // Finds where a sequence repeats itself.
 
-// Each item of `start..end` equals the one `period` before it, if that's in the range too. There
-// are at least two rounds, and the last may be incomplete.
+// The items `start..end` go in rounds of `period`. There are two or more, and maybe part of
+// another.
 pub data Repeat { start: Size, end: Size, period: Size }
   where period > 0 and end - start >= 2 * period
 
@@ -9,33 +9,38 @@ pub data Repeat { start: Size, end: Size, period: Size }
 pub fn find<T: Key + Copy>(items: [T]) -> List<Repeat> {
   var id_by_item = Map<T, Size>(), ids = List<Size>()
   for item in items { ids.push(id_by_item.get_or_insert(item, id_by_item.size)) }
-  find_in_ids(ids)
+  find_where(ids.size, 1, (at, period) => ids[at] == ids[at + period])
 }
 
-fn find_in_ids(ids: [Size]) -> List<Repeat> {
+// The same for any test of the items `at`, `at + period` and so on, up to `steps` periods ahead.
+pub fn find_where(size: Size, steps: Size, matches: fn(Size, Size) -> Bool) -> List<Repeat> {
+  require steps > 0
+
   var found = List<Repeat>()
 
   // For each position, the repeat around it that reaches furthest.
-  var covers: List<Repeat?> = List.filled(ids.size, none)
-  for period in 1..=ids.size / 2 {
+  var covers: List<Repeat?> = List.filled(size, none)
+  for period in 1..=size / (steps + 1) {
+    reach = steps * period
+
     // The first round of any repeat includes a multiple of its period.
     var end = 0
-    for anchor in 0..ids.size - period by period {
-      if anchor + period < end or ids[anchor] != ids[anchor + period] { continue }
+    for anchor in 0..size - reach by period {
+      if anchor + reach < end or not matches(anchor, period) { continue }
 
       // Measuring a known repeat again for each multiple of its period would take quadratic time.
       if covers[anchor] is some(known)
-          and anchor + period < known.end
+          and anchor + reach < known.end
           and period % known.period == 0 {
         end = known.end
         continue
       }
 
       var start = anchor
-      while start > 0 and ids[start - 1] == ids[start - 1 + period] { start -= 1 }
-      end = anchor + period
-      while end < ids.size and ids[end] == ids[end - period] { end += 1 }
-      if end - start < 2 * period { continue }
+      while start > 0 and matches(start - 1, period) { start -= 1 }
+      end = anchor + reach + 1
+      while end < size and matches(end - reach, period) { end += 1 }
+      if end - start < reach + period { continue }
 
       repeat = Repeat { start, end, period }
       found.push(repeat)

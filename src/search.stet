@@ -69,10 +69,8 @@ fn Pass.foldings(self) -> List<Folding> {
 fn Pass.foldings_within(self, items: [Code], run: Run) -> List<Folding> {
   values = trends.of_run(items, run)
   var outer_runs = Set<Run>(), nested = List<Folding>()
-  if @lookahead > 0 {
-    for cycle in values.flat_map(value => value.cycles()) {
-      outer_runs.extend(runs.longest_in(cycle).map(outer => run.regrouped(outer)))
-    }
+  for cycle in values.flat_map(value => value.cycles()) {
+    outer_runs.extend(runs.longest_in(cycle).map(outer => run.regrouped(outer)))
   }
 
   for outer in outer_runs {

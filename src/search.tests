@@ -135,3 +135,12 @@ test "a grid of irregular values gets a table for each row, and not a variable f
   expect lines.last_items(2) == ["    for j, a in enumerate(rows):", "        canvas.dab(j, i, a)"]
   expect lines.all(line => line.size <= 88)
 }
+
+test "counters that take turns in one call are found, as in mirrored strokes" {
+  expect folded(dabs(List.filled_by(40, at => if at % 2 == 0 { 499 - at } else { 500 + at })))
+    == """
+      for i in range(20):
+          canvas.dab(499 - 2 * i)
+          canvas.dab(501 + 2 * i)
+      """
+}

@@ -75,10 +75,14 @@ pub fn Trend.cycles(self) -> List<Repeat> {
   // The values may come again, as in 0 5 9 0 5 9.
   var found = repeats.find(@values.map(atoms_in))
 
-  // Or else the steps between them may, as in 0 5 9 20 25 29 40 45 49.
-  for repeat in repeats.find(@steps) { found.push(Repeat { ..repeat, end: repeat.end + 1 }) }
+  // Or else several steady values may take turns, as in 49 51 48 52 47 53.
+  found.append(repeats.find_where(@values.size, 2, (at, period) => {
+    middle = @values[at + period]
+    step_between(@values[at], middle) is some(step)
+      and step_between(middle, @values[at + 2 * period]) == step
+  }))
 
-  // Or else only the places where the step changes may, as in 0 1 2 70 72 74 31 32 33.
+  // Or else the step may change at regular intervals, as in 0 1 2 70 72 74 31 32 33.
   is_steady = List.filled_by(@steps.size - 1, at => @steady_from[at + 2] <= at)
   for repeat in repeats.find(is_steady) {
     inside = is_steady[repeat.start..repeat.end]
