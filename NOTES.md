@@ -5,6 +5,7 @@
   that the run can fold? They're kept, so such a run stays unfolded.
 - Is a name such as `Blend.MULTIPLY` a value that may go in a table? Only literals do, since a table
   is read before its loop starts, and a name such as `doc.active_layer` may change meanwhile.
+- How small is a "small table"? There's no limit: a table of any size is used if it saves text.
 
 ## Rules that must always hold
 1. The folded script makes exactly the calls that I recorded, with the same arguments, in the same
@@ -14,3 +15,21 @@
 4. Where foldings compete for the same lines, I get those that save the most text.
 5. Whatever isn't folded stays as I wrote it, and no loop takes over a name that I use.
 6. My recording is never run or overwritten.
+
+## Other rules
+- A recording has to be UTF-8. Its byte-order mark is kept, and loops use its first kind of line break.
+- Calls and assignments fold, in any block but a class's body. Any other statement ends a run, as does
+  one with a string that spans lines.
+- Rounds have to be written alike, apart from their values and the spaces around those.
+- A value is a literal, or a tuple, list, set or dict of literals. A number inside a string, a lambda
+  or a comprehension isn't one.
+- A counter takes at least three rounds. It's all ints or all floats, of up to 18 digits, and never
+  -0.0. A float counter is written as a division, such as `(3 + i) / 10`, which doesn't drift.
+- A comment that's the same in every round moves into the loop. Blank lines inside a folded run are
+  dropped, and don't count as text saved. Text is measured in bytes, and a tie stays unfolded.
+- Each call still gets a list, set or dict of its own, since the painting tool may change it.
+- A table's variable is named after its keyword, setter, attribute or dict key, or else `a`, `b` and
+  so on. Tables wrap at 88 columns, and recorded lines keep their layout.
+- If the recording defines its own `range` or `enumerate`, loops reach Python's through `__import__`.
+  Names that the text doesn't show, as from `import *` or in `eval`, can't be seen or avoided.
+- A recording is refused if folding would pass Python's limit of 20 nested blocks.
