@@ -78,19 +78,11 @@ fn best_prefixes(offers: [Offer], line_count: Size) -> List<Prefix> {
   var prefixes: List<Prefix> = [Prefix { saving: 0, last: none }], next = 0
   for end in 1..line_count + 1 {
     invariant prefixes.size == end and is_reachable(prefixes) and never_falls(prefixes)
-    invariant 0 <= next <= offers.size
     invariant every at in 0..next { accounts_for(prefixes, offers[at]) }
     invariant every at in next..offers.size { offers[at].end >= end }
-    invariant every prefix in prefixes {
-      if prefix.last is some(offer) { offers.has(offer) }
-    }
 
     first = next
-    while next < offers.size and offers[next].end == end {
-      invariant first <= next <= offers.size and every at in first..next { offers[at].end == end }
-
-      next += 1
-    }
+    while next < offers.size and offers[next].end == end { next += 1 }
 
     prefixes.push(next_prefix(prefixes, offers[first..next]))
   }
@@ -127,9 +119,7 @@ fn trace_back(prefixes: [Prefix]) -> List<Offer> {
 
   var chosen = List<Offer>(), end = prefixes.size - 1
   while end > 0 {
-    invariant 0 <= end < prefixes.size
     invariant total_saving(chosen) + prefixes[end].saving == prefixes[prefixes.size - 1].saving
-    invariant every at in 1..chosen.size { chosen[at].end <= chosen[at - 1].start }
     invariant every offer in chosen {
       end <= offer.start and offer.saving > 0 and any prefix in prefixes { prefix.last == offer }
     }

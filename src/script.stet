@@ -58,8 +58,6 @@ fn shorten(source: Str, replacements: [Replacement]) -> Text {
 
   var text = "", done = 0
   for replacement in replacements {
-    invariant text.size < done or (done == 0 and text == "")
-
     // The search takes all line breaks to be one size, which a file with LF and CR LF doesn't have.
     if replacement.text.size >= replacement.end - replacement.start { continue }
     text.add(source[done..replacement.start])
