@@ -19,6 +19,18 @@ ARITHMETIC = {
     ast.USub: operator.neg,
 }
 
+# A round runs these once and at once, unlike the body of a `def` or a `while`.
+ACTIONS = (ast.Expr, ast.Assign, ast.AugAssign)
+
+# These may read a variable many times, or after its round is over.
+CLOSURES = (ast.Lambda, ast.GeneratorExp, ast.ListComp, ast.SetComp, ast.DictComp)
+
+DEFINITIONS = (ast.ClassDef, ast.FunctionDef, ast.AsyncFunctionDef)
+
+
+class UnsafeLoop(Exception):
+    """Running a loop might not do the same as writing its values in place of its variables."""
+
 
 def unrolls_to(script, recording):
     recorded = ast.parse(recording.removeprefix("\ufeff"))
@@ -32,7 +44,10 @@ def unrolls_to(script, recording):
         return False
 
     unroller = Unroller(recorded)
-    return are_identical(unroller.block(folded.body, {}), unroller.block(recorded.body, {}))
+    try:
+        return are_identical(unroller.block(folded.body, {}), unroller.block(recorded.body, {}))
+    except UnsafeLoop:
+        return False
 
 
 def compiles(source):
@@ -51,6 +66,8 @@ def name_defined_by(node):
     match node:
         case ast.Name(name, ast.Store()) | ast.arg(name) | ast.alias(asname=str(name)) | ast.MatchMapping(rest=name):
             return name
+        case ast.alias(module):
+            return module.partition(".")[0]
     return getattr(node, "name", None)
 
 
@@ -67,24 +84,39 @@ class Unroller:
     """Turns syntax into plain data. A number is itself, and any other node is a tuple of its type and fields."""
 
     def __init__(self, recorded):
-        self.recorded_variables = variables_in(recorded)
-        self.redefined = set(map(name_defined_by, ast.walk(recorded)))
+        self.recorded_names, self.redefined = set(), set()
+        for node in ast.walk(recorded):
+            self.redefined.add(name_defined_by(node))
+            if isinstance(node, ast.Name):
+                self.recorded_names.add(node.id)
+            elif isinstance(node, ast.Global | ast.Nonlocal):
+                self.recorded_names.update(node.names)
+        self.recorded_names |= self.redefined
+        self.is_in_class = False
+
+        # These are by id. They hold their values, so that no id is used again.
+        self.tables, self.handed_out = {}, {}
 
     def is_new_loop(self, node):
         if not isinstance(node, ast.For) or node.orelse:
             return False
         variables = variables_in(node.target)
-        return bool(variables) and variables.isdisjoint(self.recorded_variables)
+        return bool(variables) and variables.isdisjoint(self.recorded_names)
 
     def block(self, nodes, values):
         unrolled = []
         for node in nodes:
             if self.is_new_loop(node):
-                for row in self.rows(node.iter, values):
-                    unrolled += self.block(node.body, values | bind(node.target, row))
+                unrolled += self.loop(node, values)
             else:
                 unrolled.append(self.data(node, values))
         return unrolled
+
+    def loop(self, node, values):
+        if self.is_in_class or not all(isinstance(line, ACTIONS) or self.is_new_loop(line) for line in node.body):
+            raise UnsafeLoop
+        rows = self.rows(node.iter, values)
+        return [line for row in rows for line in self.block(node.body, values | bind(node.target, row))]
 
     def is_builtin(self, function, name):
         written = ast.unparse(function)
@@ -96,13 +128,31 @@ class Unroller:
                 return range(self.data(count, values))
             case ast.Call(function, [table], []) if self.is_builtin(function, "enumerate"):
                 return [(ast.Tuple, [at, row]) for at, row in enumerate(self.rows(table, values))]
-        return items_of(self.data(source, values))
+        table = self.data(source, values, is_table=True)
+        rows = items_of(table)
+        if not is_literal(table) or id(table) in self.handed_out:
+            raise UnsafeLoop
+        self.tables[id(table)] = table
+        return rows
 
-    def data(self, node, values):
+    def hand_out(self, value):
+        """Notes that a statement gets a variable's value, and may change any list, set or dict in it."""
+        if isinstance(value, tuple) and value[0] in (ast.List, ast.Set, ast.Dict):
+            if id(value) in self.handed_out or id(value) in self.tables:
+                raise UnsafeLoop
+            self.handed_out[id(value)] = value
+        for item in contents_of(value) or []:
+            self.hand_out(item)
+
+    def data(self, node, values, is_table=False):
         match node:
+            case list() if is_table:
+                return [self.data(item, values, is_table) for item in node]
             case list():
                 return self.block(node, values)
             case ast.Name(name) if name in values:
+                if not is_table:
+                    self.hand_out(values[name])
                 return values[name]
             case ast.Constant(value) if is_number(value):
                 return value
@@ -111,7 +161,14 @@ class Unroller:
             case ast.UnaryOp(operation, operand):
                 return calculate(type(operation), self.data(operand, values))
             case ast.AST():
-                return (type(node), *[self.data(field, values) for _, field in ast.iter_fields(node)])
+                kind, was_in_class = type(node), self.is_in_class
+                if kind in CLOSURES:
+                    values = {}  # A variable stays a name there, which nothing in the recording matches.
+                elif kind in DEFINITIONS:
+                    self.is_in_class = kind is ast.ClassDef
+                fields = [self.data(getattr(node, field), values, is_table) for field in node._fields]
+                self.is_in_class = was_in_class
+                return (kind, *fields)
         return node
 
 
@@ -127,6 +184,21 @@ def calculate(operation, *operands):
         except ArithmeticError:
             pass  # The recording has something like 1 / 0, which the script has to repeat.
     return (operation, *operands)
+
+
+def contents_of(data):
+    """What a container holds, or None for anything else."""
+    match data:
+        case (ast.List | ast.Tuple | ast.Set, items, *_):
+            return items
+        case (ast.Dict, keys, items):
+            return keys + items
+
+
+def is_literal(data):
+    if (contents := contents_of(data)) is not None:
+        return all(map(is_literal, contents))
+    return is_number(data) or (isinstance(data, tuple) and data[0] is ast.Constant)
 
 
 def items_of(data):
