@@ -9,7 +9,7 @@ import ./unroller { Unroller }
 pub data UnrollsDifferently {}
 
 pub fn fold(source: Str) -> Text {
-  claim if succeeds { Unroller.unrolls_to(result, source) returned true }
+  claim if succeeds { Unroller.compare(result, source) returned :same }
 
   // The script is shorter than the recording, or else is the recording.
   claim if succeeds { result.size < source.size or result == source }
@@ -29,7 +29,7 @@ pub fn fold(source: Str) -> Text {
   }
 
   folded = shorten(source, loops)
-  if not Unroller.unrolls_to(folded, source) { fail UnrollsDifferently {} }
+  if Unroller.compare(folded, source) is not :same { fail UnrollsDifferently {} }
   folded
 }
 

@@ -37,7 +37,7 @@ test "a comment that doesn't repeat isn't lost" {
 }
 
 test "a script that fails the check isn't returned" {
-  Unroller.unrolls_to.answer_next(false)
+  Unroller.compare.answer_next(each(:calls_differ, :text_differs))
   expect fold(three_dabs) fails UnrollsDifferently {}
 }
 

@@ -1,14 +1,20 @@
-"""The Python side of unroller.stet. It compares syntax trees, and runs neither script."""
+"""The Python side of unroller.stet. It compares syntax trees and then lines, and runs neither script."""
 import ast
 import operator
 import sys
+import tokenize
 import warnings
+from functools import lru_cache
+
+from stet import Verdict
 
 # A path such as "C:\Work" makes the parser warn, which is no concern of this tool.
 warnings.simplefilter("ignore")
 
 # Python runs chains of calls that are some 3,000 nodes deep, and each node takes a few frames here.
 sys.setrecursionlimit(15_000)
+
+BYTE_ORDER_MARK = "\ufeff"
 
 ARITHMETIC = {
     ast.Add: operator.add,
@@ -32,22 +38,24 @@ class UnsafeLoop(Exception):
     """Running a loop might not do the same as writing its values in place of its variables."""
 
 
-def unrolls_to(script, recording):
-    recorded = ast.parse(recording.removeprefix("\ufeff"))
+def compare(script, recording):
     try:
-        folded = ast.parse(script.removeprefix("\ufeff"))
+        folded = ast.parse(script.removeprefix(BYTE_ORDER_MARK))
     except SyntaxError:
-        return False
+        return Verdict.calls_differ
 
     # The parser accepts more nested loops than the compiler does.
     if not compiles(script) and compiles(recording):
-        return False
+        return Verdict.calls_differ
 
-    unroller = Unroller(recorded)
+    recorded = ast.parse(recording.removeprefix(BYTE_ORDER_MARK))
+    unroller, new_layout, old_layout = Unroller(recorded), Layout(script), Layout(recording)
     try:
-        return are_identical(unroller.block(folded.body, {}), unroller.block(recorded.body, {}))
+        if not are_identical(unroller.unroll(folded, new_layout), unroller.unroll(recorded, old_layout)):
+            return Verdict.calls_differ
     except UnsafeLoop:
-        return False
+        return Verdict.calls_differ
+    return Verdict.same if keeps_text(new_layout, old_layout) else Verdict.text_differs
 
 
 def compiles(source):
@@ -97,6 +105,11 @@ class Unroller:
         # These are by id. They hold their values, so that no id is used again.
         self.tables, self.handed_out = {}, {}
 
+    def unroll(self, tree, layout):
+        """Also notes in `layout` where the actions and the new loops are."""
+        self.layout = layout
+        return self.block(tree.body, {})
+
     def is_new_loop(self, node):
         if not isinstance(node, ast.For) or node.orelse:
             return False
@@ -106,6 +119,8 @@ class Unroller:
     def block(self, nodes, values):
         unrolled = []
         for node in nodes:
+            if isinstance(node, ACTIONS):
+                self.layout.action_ends[node.lineno - 1] = node.end_lineno
             if self.is_new_loop(node):
                 unrolled += self.loop(node, values)
             else:
@@ -116,6 +131,7 @@ class Unroller:
         if self.is_in_class or not all(isinstance(line, ACTIONS) or self.is_new_loop(line) for line in node.body):
             raise UnsafeLoop
         rows = self.rows(node.iter, values)
+        self.layout.loops.setdefault(node.lineno - 1, Loop(node)).counts.append(len(rows))
         return [line for row in rows for line in self.block(node.body, values | bind(node.target, row))]
 
     def is_builtin(self, function, name):
@@ -215,3 +231,115 @@ def bind(target, value):
     for part, item in zip(target.elts, items_of(value), strict=True):
         values |= bind(part, item)
     return values
+
+
+class Loop:
+    """Where a new loop is. It may go on past `end`, with comments."""
+
+    def __init__(self, node):
+        self.start, self.body_start, self.end = node.lineno - 1, node.iter.end_lineno, node.end_lineno
+        self.counts = []  # Its number of rounds, each time that it's reached.
+
+
+class Layout:
+    """A script's rows, counted from 0. A line is a comment, or the rows of actions that semicolons join."""
+
+    def __init__(self, source):
+        self.has_mark = source.startswith(BYTE_ORDER_MARK)
+        self.rows = source.removeprefix(BYTE_ORDER_MARK).encode().splitlines(keepends=True)
+        self.action_ends, self.loops = {}, {}  # These are by their first rows.
+
+    def indent(self, row):
+        return len(self.rows[row]) - len(self.rows[row].lstrip())
+
+    def is_comment(self, row):
+        return row < len(self.rows) and self.rows[row].lstrip().startswith(b"#")
+
+    def line_break(self, row):
+        return self.rows[row][len(self.rows[row].rstrip(b"\r\n")) :]
+
+    def line_end(self, row):
+        end = row + 1
+        while self.action_ends.get(end - 1, end) > end:
+            end = self.action_ends[end - 1]
+        return end
+
+    def comments(self, start, end):
+        text = b"".join(self.rows[start:end])
+        return comments_in(text) if b"#" in text else ()
+
+    def unrolled(self, loop, end, counts):
+        """Yields the first row of each line that the loop goes through, and returns the row after it."""
+        for _ in range(next(counts[loop])):
+            row = loop.body_start
+            while row < end and self.indent(row) > self.indent(loop.start):
+                if row in self.loops:
+                    row = yield from self.unrolled(self.loops[row], end, counts)
+                else:
+                    yield row
+                    row = self.line_end(row)
+        return row
+
+
+@lru_cache(maxsize=1024)
+def comments_in(line):
+    rows = (row.decode() + "\n" for row in line.lstrip().splitlines())
+    tokens = tokenize.generate_tokens(rows.__next__)
+    return tuple(token.string.rstrip() for token in tokens if token.type == tokenize.COMMENT)
+
+
+def keeps_text(script, recording):
+    """Whether each row outside the new loops is as recorded, and the loops have their runs' comments."""
+    row = recorded_row = 0
+    while row < len(script.rows):
+        if row in script.loops:
+            ends = match_loop(script, script.loops[row], recording, recorded_row)
+            if ends is None:
+                return False
+            row, recorded_row = ends
+        elif recording.rows[recorded_row : recorded_row + 1] == [script.rows[row]]:
+            row, recorded_row = row + 1, recorded_row + 1
+        else:
+            return False
+    return recorded_row == len(recording.rows) and script.has_mark == recording.has_mark
+
+
+def match_loop(script, loop, recording, run_start):
+    """Returns the rows where an outermost loop and its run end, or None if their text differs."""
+    nest = [script.loops[row] for row in range(loop.start, loop.end) if row in script.loops]
+    if any(count < 1 for inner in nest for count in inner.counts):
+        return None
+
+    # A comment inside a value goes into the table with it.
+    in_tables = {comment for inner in nest for comment in script.comments(inner.start, inner.body_start)}
+
+    # A comment after the last statement may be part of each round, or may have followed the run.
+    end = loop.end
+    while True:
+        rows = script.unrolled(loop, end, {inner: iter(inner.counts) for inner in nest})
+        run_end = match_lines(script, rows, in_tables, recording, run_start)
+        if run_end is not None and script.line_break(end - 1) == recording.line_break(run_end - 1):
+            return end, run_end
+        if not script.is_comment(end):
+            return None
+        end += 1
+
+
+def match_lines(script, rows, in_tables, recording, recorded_row):
+    """Returns the row after the recorded lines that have the same comments as these, or None."""
+
+    def comments(layout, row):
+        found = layout.comments(row, layout.line_end(row))
+        return found if layout.is_comment(row) else tuple(comment for comment in found if comment not in in_tables)
+
+    for at, row in enumerate(rows):
+        while at > 0 and recorded_row < len(recording.rows) and not recording.rows[recorded_row].strip():
+            recorded_row += 1
+        if (
+            recorded_row == len(recording.rows)
+            or script.is_comment(row) != recording.is_comment(recorded_row)
+            or comments(script, row) != comments(recording, recorded_row)
+        ):
+            return None
+        recorded_row = recording.line_end(recorded_row)
+    return recorded_row

@@ -2,7 +2,12 @@
 // the parser or the search, so that one mistake can't fool both.
 import glue
 
+pub type Verdict =
+  | same
+  | calls_differ  // The script might not run exactly the recording's statements.
+  | text_differs  // It would, but its comments or its unfolded lines aren't as recorded.
+
 pub port Unroller {
-  // Whether unrolling the script's new loops gives exactly the recording's statements.
-  unrolls_to(script: Str, recording: Str) readonly -> Bool fails glue.LibraryError
+  // Unrolls the script's new loops, and compares the result with the recording.
+  compare(script: Str, recording: Str) readonly -> Verdict fails glue.LibraryError
 }

@@ -1,4 +1,6 @@
-fn unrolls(script: Str, recording: Str) -> Bool { Unroller.unrolls_to(script, recording) }
+fn unrolls(script: Str, recording: Str) -> Bool {
+  Unroller.compare(script, recording) is not :calls_differ
+}
 
 test "counters, tables and inner loops are unrolled" {
   expect unrolls("for i in range(3): f(-i)", "f(0); f(-1); f(-2)")
@@ -91,4 +93,61 @@ test "a loop can't take a name that's only defined, or add a member to a class" 
   expect not unrolls("{own}\nfor a in [1, 2]: f(a)", "{own}\nf(1); f(2)")
   expect not unrolls("class C:\n if x:\n  for a in [1]: f(a)", "class C:\n if x: f(1)")
   expect unrolls("class C:\n def m():\n  for a in [1]: f(a)", "class C:\n def m(): f(1)")
+}
+
+test "an unfolded line has to stay as it was written" {
+  around = "import  os\n\n# Wall\ng( 'a', 0x10 )  # done\r\n"
+  (from, to) = each(
+    ("import  os", "import os"),
+    ("\n\n", "\n"),
+    ("# Wall\n", ""),
+    ("# Wall\n", "# Wall\n# Wall\n"),
+    ("'a'", "\"a\""),
+    ("0x10", "16"),
+    ("  # done", ""),
+    ("\r\n", "\n"),
+  )
+
+  folded = "for i in range(2):\n  f(i)\n"
+  recording = around + "f(0)\nf(1)\n" + around
+  expect Unroller.compare(around + folded + around, recording) == :same
+  expect Unroller.compare(around.replace(from, to) + folded + around, recording) == :text_differs
+  expect Unroller.compare(around + folded + around.replace(from, to), recording) == :text_differs
+}
+
+test "so do a byte-order mark, a blank line before a run and the line break after it" {
+  recording = each("\u{feff}f(0)\nf(1)", "\nf(0)\nf(1)", "f(0)\nf(1)\n")
+  expect Unroller.compare("for i in range(2):\n  f(i)", recording) == :text_differs
+}
+
+test "a comment in a run can't be lost, added, changed or moved" {
+  script = "for i in range(2):\n  # Dab\n  f(i, '#')  # soft\n  # Done\n"
+  second = "# Dab\nf(1, '#')  # soft\n# Done\n"
+  expect Unroller.compare(script, "# Dab\n\nf(0, '#')  # soft\n# Done\n\n" + second) == :same
+
+  first = each(
+    "f(0, '#')  # soft\n# Done\n",
+    "# Dab\nf(0, '#')\n# Done\n",
+    "# Dab\nf(0, '#')  # soft\n",
+    "# Dab\nf(0, '#')  # hard\n# Done\n",
+    "# Dab\nf(0, '#')  # soft\n# Done\n# Oops\n",
+    "# Dab\nf(0,  # x\n'#')  # soft\n# Done\n",
+    "# Done\nf(0, '#')  # soft\n# Dab\n",
+    "# Dab\n# Done\nf(0, '#')  # soft\n",
+  )
+  expect Unroller.compare(script, first + second) == :text_differs
+}
+
+test "a comment belongs to the loop that repeats it" {
+  inner = "for count in [2, 3]:\n  for _ in range(count):\n    f()\n"
+  expect Unroller.compare(inner + "    # c\n", "f()\n# c\n".repeat(5)) == :same
+  expect Unroller.compare(inner + "  # c\n", "f()\nf()\n# c\nf()\nf()\nf()\n# c\n") == :same
+  expect Unroller.compare(inner + "  # c\n", "f()\n".repeat(5) + "  # c\n") == :same
+  expect Unroller.compare(inner + "  # c\n", "f()\n# c\n".repeat(5)) == :text_differs
+}
+
+test "a comment inside a value has to go into the table with it" {
+  recording = "f([1,  # x\n])\nf([])\n"
+  expect Unroller.compare("for a in [[1,  # x\n], []]:\n  f(a)\n", recording) == :same
+  expect Unroller.compare("for a in [[1], []]:\n  f(a)\n", recording) == :text_differs
 }
