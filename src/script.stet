@@ -1,6 +1,6 @@
 // Turns a recording into a folded script, by replacing runs of its text with loops.
 import ./code
-import ./recording { Parser, Section }
+import ./recording { Parser, Recording, Section }
 import ./render { Style }
 import ./search
 import ./unroller { Unroller }
@@ -14,7 +14,55 @@ pub fn fold(source: Str) -> Text {
   // The script is shorter than the recording, or else is the recording.
   claim if succeeds { result.size < source.size or result == source }
 
-  parsed = Parser.parse(source)
+  // It's the recording with some runs replaced, each by shorter text, and every other byte kept.
+  claim if succeeds {
+    any Parser.parse(_) returned parsed {
+      any loops: [Replacement] {
+        result.bytes == spliced(source.bytes, loops)
+          and every each in loops { is_shorter(each) and replaces_a_run(each, parsed) }
+      }
+    }
+  }
+
+  // Only the parser and the final check can refuse a recording.
+  claim if Parser.parse returned _ and Unroller.compare returned :same { succeeds }
+  claim Parser.parse(source) called
+  claim after Parser.parse(_) returned _ { Unroller.compare called }
+
+  folded = splice(source, loops_in(Parser.parse(source)))
+  if Unroller.compare(folded, source) is not :same { fail UnrollsDifferently {} }
+  folded
+}
+
+// New text for the bytes `start..end`.
+data Replacement { start: Size, end: Size, text: Text }
+
+spec fn is_shorter(replacement: Replacement) -> Bool {
+  replacement.start + replacement.text.size < replacement.end
+}
+
+// It begins and ends with lines of this section.
+spec fn is_within(replacement: Replacement, section: Section) -> Bool {
+  (any line in section.lines { line.start == replacement.start })
+    and any line in section.lines { line.end == replacement.end }
+}
+
+spec fn replaces_a_run(replacement: Replacement, parsed: Recording) -> Bool {
+  any section in parsed.sections { is_within(replacement, section) }
+}
+
+// Works from the end, so that no replacement moves the bytes of the next.
+spec fn spliced(source: [u8], replacements: [Replacement]) -> [u8] {
+  last = replacements.last() else return source
+  if not (last.start <= last.end <= source.size) { return [] }
+  spliced(source[..last.start], replacements[..replacements.size - 1])
+    + last.text.bytes
+    + source[last.end..]
+}
+
+fn loops_in(parsed: Recording) -> List<Replacement> {
+  claim every each in result { is_shorter(each) and replaces_a_run(each, parsed) }
+
   taken_names = Frozen.of(Set.of(parsed.names))
   var loops = List<Replacement>()
   for section in parsed.sections {
@@ -25,18 +73,17 @@ pub fn fold(source: Str) -> Text {
       hides_builtins: parsed.hides_builtins,
     }
 
-    loops.append(loops_in(section, style))
+    loops.append(loops_in_section(section, style))
   }
 
-  folded = shorten(source, loops)
-  if Unroller.compare(folded, source) is not :same { fail UnrollsDifferently {} }
-  folded
+  // The search takes all line breaks to be one size, which a file with LF and CR LF doesn't have.
+  loops.retain(each => each.text.size < each.end - each.start)
+  loops
 }
 
-// New text for the bytes `start..end`.
-data Replacement { start: Size, end: Size, text: Text }
+fn loops_in_section(section: Section, style: Style) -> List<Replacement> {
+  claim every each in result { is_within(each, section) }
 
-fn loops_in(section: Section, style: Style) -> List<Replacement> {
   var loops = List<Replacement>(), done = 0
   for part in search.fold(section.lines.map(code.from_line), style) {
     start = section.lines[done].start
@@ -53,13 +100,17 @@ fn loops_in(section: Section, style: Style) -> List<Replacement> {
   loops
 }
 
-fn shorten(source: Str, replacements: [Replacement]) -> Text {
+fn splice(source: Str, replacements: [Replacement]) -> Text {
+  proved require every each in replacements { is_shorter(each) }
+  claim result.bytes == spliced(source.bytes, replacements)
   claim result.size < source.size or result == source
 
   var text = "", done = 0
-  for replacement in replacements {
-    // The search takes all line breaks to be one size, which a file with LF and CR LF doesn't have.
-    if replacement.text.size >= replacement.end - replacement.start { continue }
+  for at, replacement in replacements {
+    invariant every end in done..=source.size {
+      spliced(source.bytes[..end], replacements[..at]) == text.bytes + source.bytes[done..end]
+    }
+
     text.add(source[done..replacement.start])
     text.add(replacement.text)
     done = replacement.end
