@@ -16,11 +16,29 @@ Options is cli.Cli { recording as "RECORDING", out as "-o --out FILE" }
 
 data WouldOverwrite {}
 
+// Only `write` changes a file, and only `run` calls it.
+claim never uses files except [files.read, write]
+claim never uses write except [run]
+
+fn write(out: Path?, folded: Str) { io.save_or_print(out, add => add(folded)) }
+
 fn run(options: Options) {
+  // What's written is what folding made of the text that was read.
+  claim before write(_, text) {
+    any io.read_text(_, _) returned source { script.fold(source) returned text }
+  }
+
+  // It never goes to the file that was read.
+  claim before write(out, _) {
+    every io.read_text(path, _) returned _ {
+      if out is some(target) { io.is_same_file(path, target) returned false }
+    }
+  }
+
   path = options.recording.path()
-  if options.out is some(out) and io.is_same_file(path, out.path()) { fail WouldOverwrite {} }
-  folded = script.fold(io.read_text(path))
-  io.save_or_print(options.out?.path(), add => add(folded))
+  out = options.out?.path()
+  if out is some(target) and io.is_same_file(path, target) { fail WouldOverwrite {} }
+  write(out, script.fold(io.read_text(path)))
 }
 
 fn main() -> u8 {

@@ -23,6 +23,14 @@ test "the recording isn't overwritten" with scenarios {
   })
 }
 
+test "the recording isn't run" with scenarios {
+  with_tool(() => {
+    fatal = "import os\nos._exit(9)\n"
+    write_file("fatal.py", fatal + blurs)
+    expect run_command("fatal.py") == CommandResult { stdout: fatal + blur_loop }
+  })
+}
+
 test "a recording that can't be read writes nothing" with scenarios {
   with_tool(() => {
     write_file("open.py", "f()\ng(\n")
