@@ -1,9 +1,15 @@
 #!/usr/bin/env python3
-"""Folds random recordings, and has Python run both versions against a tool that logs its calls."""
+"""Folds random recordings, and has Python run both versions against a tool that logs its calls.
+
+Comments are logged as if they were calls, and the rows outside the loops are compared as bytes.
+"""
+import io
 import os
 import random
+import re
 import subprocess
 import sys
+import tokenize
 from pathlib import Path
 
 # Each ? is a value.
@@ -18,6 +24,18 @@ STATEMENTS = [
     "tool.scale(Unit() * ?, Unit() ** ?, Unit() - ?)",
     "tool.opacity = ?",
     "tool.later(lambda: (i, 3), ?)",
+    "tool.blur(?)\n# Blurred",
+    "tool.fill(?)  # at ?",
+]
+
+# Each ? is a number that comes only once, so these can't fold, and have to stay as they are.
+ASIDES = [
+    "# Note ?  ",
+    "#?\n\n\n# and ?",
+    "      # Indented ?",
+    "tool . once_? ( 0X1f,\"a\" ,1.50 ) ;",
+    "tool.once_?(\n\n  1,  # one\n     )\t# é",
+    "if ?: tool.dab( 1,2 )",
 ]
 ODD_VALUES = [
     "0", "1", "1.0", "True", "None", "-0.0", "0.0", "0x10", "1_000", "1e300", "5e-324", "2j", str(2**70),
@@ -68,6 +86,37 @@ def calls_of(script):
     return log + [callback() for callback in callbacks]
 
 
+def with_comments_as_calls(script):
+    """Puts a call after each line for every comment in it, so that they're counted and ordered too."""
+    rows, calls = script.decode().splitlines(), []
+    for token in tokenize.tokenize(io.BytesIO(script).readline):
+        row, column = token.start[0] - 1, token.start[1]
+        # No call could stand where that aside does. It's looked for in the text.
+        if token.type == tokenize.COMMENT and not token.string.startswith("# Indented"):
+            rows[row] = rows[row][:column]
+            calls.append(f"tool.comment({token.string!r})")
+            if not rows[row].strip():
+                rows[row] += calls.pop()
+        elif token.type == tokenize.NEWLINE:
+            rows[row], calls = "; ".join([rows[row].rstrip(" \t;"), *calls]), []
+    return "\n".join(rows)
+
+
+def keeps_unfolded_text(script, recording):
+    """Whether the recording is the script with something else in place of each loop."""
+    # A loop is its header, the bracket that closes its table, and whatever is indented further.
+    first, *rest = re.split(rb"(?m)^([ \t]*)for .*\n(?:\1[ \t\])].*\n)*", script)[::2]
+    if not rest:
+        return script == recording
+    at = len(first)
+    for piece in rest[:-1]:
+        at = recording.find(b"\n" + piece, at)
+        if at < 0:
+            return False
+        at += 1 + len(piece)
+    return recording.startswith(first) and recording[at:].endswith(b"\n" + rest[-1])
+
+
 def random_value(rng, depth):
     """A function from the rounds of the loops around a value to its text."""
     start, steps = rng.randint(-20, 20), [rng.choice([0, 1, -1, 5, 25]) for _ in range(depth)]
@@ -103,23 +152,40 @@ def random_macro(rng, depth):
 
 
 def random_recording(rng):
-    text = "\n".join(line for _ in range(6) for line in random_macro(rng, 1)([0]))
-    if rng.random() < 0.3:
-        text = "def macro():" + ("\n" + text).replace("\n", "\n" + rng.choice(["  ", "\t"])) + "\nmacro()"
-    return (PRELUDE + text + "\n").replace("\n", rng.choice(["\n", "\r\n"]))
+    """Returns a recording, and the asides that it has."""
+    lines = [line for _ in range(6) for line in random_macro(rng, 1)([0])]
+    indent = rng.choice(["  ", "\t"]) if rng.random() < 0.3 else ""
+    line_break = rng.choice(["\n", "\r\n"])
+    asides = [rng.choice(ASIDES).replace("?", str(number)) for number in range(rng.randint(0, 8))]
+    for aside in asides:
+        lines.insert(rng.randint(0, len(lines)), aside)
+
+    def written(text, indent=""):
+        return "".join(indent + row + line_break for row in text.splitlines()).encode()
+
+    body = written("\n".join(lines), indent)
+    if indent:
+        body = written("def macro():") + body + written("macro()")
+    return written(PRELUDE) + body, [b"\n" + written(aside, indent) for aside in asides]
 
 
 def main(count=60):
     recorded_size = folded_size = 0
     for seed in range(count):
-        recording = random_recording(random.Random(seed)).encode()
+        recording, asides = random_recording(random.Random(seed))
         Path("recording.py").write_bytes(recording)
         result = subprocess.run([os.environ["PROGRAM"], "recording.py"], capture_output=True)
         assert result.returncode == 0, f"seed {seed}: {result.stderr}"
-        assert calls_of(result.stdout) == calls_of(recording), f"seed {seed}: the calls differ"
-        assert len(result.stdout) <= len(recording), f"seed {seed}: the script grew"
+        script = result.stdout
+        assert calls_of(script) == calls_of(recording), f"seed {seed}: the calls differ"
+        assert calls_of(with_comments_as_calls(script)) == calls_of(with_comments_as_calls(recording)), (
+            f"seed {seed}: the comments differ"
+        )
+        assert keeps_unfolded_text(script, recording), f"seed {seed}: unfolded text changed"
+        assert all(script.count(aside) == 1 for aside in asides), f"seed {seed}: an aside changed"
+        assert len(script) <= len(recording), f"seed {seed}: the script grew"
         recorded_size += len(recording)
-        folded_size += len(result.stdout)
+        folded_size += len(script)
     assert folded_size < recorded_size / 2, f"{recorded_size} bytes only shrank to {folded_size}"
 
 
