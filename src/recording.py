@@ -87,10 +87,14 @@ def is_action(statement):
     return isinstance(statement, ast.Assign | ast.AugAssign)
 
 
-def rows_inside_strings(tree):
-    """The rows, counted from 0, that begin inside a string, which indenting them would change."""
-    strings = (node for node in ast.walk(tree) if isinstance(node, ast.Constant | ast.JoinedStr))
-    return {row for node in strings for row in range(node.lineno, node.end_lineno)}
+def find_strings(tree):
+    """Returns the rows that begin inside a string, and the column where each row's last constant ends."""
+    inside, ends = set(), {}
+    for node in ast.walk(tree):
+        if isinstance(node, ast.Constant | ast.JoinedStr):
+            inside.update(range(node.lineno, node.end_lineno))
+            ends[node.end_lineno - 1] = max(ends.get(node.end_lineno - 1, 0), node.end_col_offset)
+    return inside, ends
 
 
 def named_hole(word):
@@ -119,8 +123,11 @@ def items_of(node):
 
 def is_literal(node):
     match node:
-        case ast.Constant() | ast.UnaryOp(ast.USub() | ast.UAdd(), ast.Constant(int() | float())):
+        case ast.Constant():
             return True
+        case ast.UnaryOp(ast.USub() | ast.UAdd(), ast.Constant(value)):
+            # There may be a comment after the sign, which a counter would lose.
+            return type(value) in (int, float) and node.lineno == node.end_lineno
     items = items_of(node)
     return items is not None and all(is_literal(item) for item, _ in items)
 
@@ -208,12 +215,12 @@ class Source:
         return re.match(rb"\s*", self.rows[row])[0].decode()
 
     def sections(self, tree):
-        in_strings = rows_inside_strings(tree)
+        in_strings, string_ends = find_strings(tree)
         movable = {
             group[0].lineno - 1: group
             for block in blocks_in(tree)
             for group in logical_lines(block)
-            if self.is_movable(group, in_strings)
+            if self.is_movable(group, in_strings) and not self.is_continued(group[0].lineno - 2, string_ends)
         }
 
         sections, current, row = [], None, 0
@@ -230,6 +237,10 @@ class Source:
             row = last_row + 1
         return sections
 
+    def is_continued(self, row, string_ends):
+        """Whether a backslash joins this row to the next. One that ends a comment doesn't."""
+        return row >= 0 and self.rows[row].endswith(b"\\") and b"#" not in self.rows[row][string_ends.get(row, 0) :]
+
     def is_movable(self, statements, in_strings):
         """Whether these are actions that have their rows to themselves, and can be indented."""
         first, last = statements[0], statements[-1]
@@ -237,7 +248,6 @@ class Source:
         return (
             all(map(is_action, statements))
             and first.col_offset == len(self.indent(row))
-            and not (row > 0 and self.rows[row - 1].endswith(b"\\"))
             and STATEMENT_TAIL.fullmatch(self.rows[last.end_lineno - 1], last.end_col_offset)
             and in_strings.isdisjoint(range(row, last.end_lineno))
         )

@@ -35,6 +35,15 @@ test "a section ends at anything that a loop couldn't hold" {
   expect outline("class C:\n  a = 1\n  def m(self):\n    f()") == ["f()"]
 }
 
+test "a backslash that ends a comment doesn't hold the next line back" {
+  expect outline("# C:\\\nf()  # D:\\\ng()") == ["# C:\\ | f()  # D:\\ | g()"]
+  expect outline("if '#': \\\ng()\nh()") == ["h()"]
+}
+
+test "a bool with a sign is accepted, though it isn't a value" {
+  expect outline("f(-True, [+False, 1])") == ["f(-True, [+False, ?])"]
+}
+
 test "numbers are exact decimals" {
   expect number_of("-0x10") == Number { units: -16, places: 0 }
   expect number_of("0.10") == Number { units: 1, places: 1 }

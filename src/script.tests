@@ -36,6 +36,11 @@ test "a comment that doesn't repeat isn't lost" {
     == dab_loop + "canvas.dab(40, size=5)  # last\n"
 }
 
+test "nor is one between a number's sign and its digits" {
+  odd = "canvas.dab(-  # left\n0, size=5)\n"
+  expect fold(odd + three_dabs) == odd + dab_loop
+}
+
 test "a script that fails the check isn't returned" {
   Unroller.compare.answer_next(each(:calls_differ, :text_differs))
   expect fold(three_dabs) fails UnrollsDifferently {}
