@@ -7,5 +7,5 @@ pub fn lines_of(source: Str) -> List<Code> {
 }
 
 pub fn plain_style(taken_names: [Text] = []) -> Style {
-  Style { indent: "", line_break: "\n", taken_names: Frozen.of(Set.of(taken_names)) }
+  Style { indent: "", line_break: "\n", taken_names: Frozen.of(Set.of(taken_names)), max_depth: 20 }
 }

@@ -8,21 +8,25 @@ pub type Part {
   pub readonly code: Code,
   pub readonly line_count: Size,  // How many lines it stands for.
   pub readonly size: Int,         // The size of its text.
+  depth: Size,                    // How many loops nest in it.
   plan: Plan,
 }
 
 type Plan = line | rolled(period: Size, plans: Frozen<List<Plan>>)
 
 pub fn Part.of_line(line: Code, style: Style) -> Part {
-  Part { code: line, line_count: 1, size: style.size_of(line), plan: :line }
+  Part { code: line, line_count: 1, size: style.size_of(line), depth: 0, plan: :line }
 }
 
 pub fn Part.of_loop(run: [Part], period: Size, style: Style) -> Part? {
+  depth = 1 + (try run[..period].map(part => part.depth).max())
+  if depth > style.max_depth { return none }
   rolled = try roll.loop_of(run.map(part => part.code), period)
   Part {
     code: rolled,
     line_count: run.sum(part => part.line_count),
     size: style.size_of(rolled),
+    depth,
     plan: :rolled(period, Frozen.of(run.map(part => part.plan))),
   }
 }

@@ -18,6 +18,7 @@ warnings.simplefilter("ignore")
 sys.setrecursionlimit(15_000)
 
 UNITS_LIMIT = 10**18  # The range of Units in recording.stet.
+MAX_BLOCKS, MAX_INDENTS = 20, 99  # Python's limits on nesting.
 STATEMENT_TAIL = re.compile(rb"\s*;?\s*(#.*)?")
 LOOP_BUILTINS = {"range", "enumerate"}
 UNNAMED = Hole(None, False)
@@ -34,9 +35,16 @@ def parse(source):
     return Recording(
         sections=text.sections(tree),
         names=sorted({*read, *bound, *keyword.kwlist, *LOOP_BUILTINS}),
-        hides_builtins=not bound.isdisjoint(LOOP_BUILTINS),
+        builtins_prefix=builtins_prefix(bound),
         line_break=text.line_break(),
     )
+
+
+def builtins_prefix(bound):
+    if bound.isdisjoint(LOOP_BUILTINS):
+        return ""
+    # Any builtin function leads back to its module.
+    return "__build_class__.__self__." if "__import__" in bound else "__import__('builtins')."
 
 
 def names_in(tree):
@@ -56,18 +64,36 @@ def names_in(tree):
     return read, bound
 
 
+def blocks_opened_by(node):
+    """The most that a statement counts towards MAX_BLOCKS."""
+    match node:
+        case ast.For() | ast.AsyncFor() | ast.While():
+            return 1
+        case ast.With() | ast.AsyncWith():
+            return len(node.items)
+        case ast.Try() | ast.TryStar():
+            return 2 * bool(node.handlers) + bool(node.finalbody)
+    return 0
+
+
 def blocks_in(tree):
-    """Yields each list of statements, except in a class, where a loop's variable would become a member."""
-    pending = [(tree, False)]
+    """Yields each list of statements, and how many loops could nest there.
+
+    It leaves out those in a class, where a loop's variable would become a member.
+    """
+    pending = [(tree, False, MAX_BLOCKS, MAX_INDENTS)]
     while pending:
-        node, is_in_class = pending.pop()
+        node, is_in_class, blocks, indents = pending.pop()
         if isinstance(node, ast.ClassDef | ast.FunctionDef | ast.AsyncFunctionDef):
-            is_in_class = isinstance(node, ast.ClassDef)
+            is_in_class, blocks = isinstance(node, ast.ClassDef), MAX_BLOCKS
+        blocks -= blocks_opened_by(node)
         for field in ("body", "orelse", "finalbody", "handlers", "cases"):
             children = getattr(node, field, [])
-            pending.extend((child, is_in_class) for child in children)
+            for child in children:
+                is_elif = isinstance(node, ast.If) and child.col_offset == node.col_offset
+                pending.append((child, is_in_class, blocks, indents if is_elif else indents - 1))
             if children and isinstance(children[0], ast.stmt) and not is_in_class:
-                yield children
+                yield children, max(0, min(blocks, indents))
 
 
 def logical_lines(block):
@@ -217,21 +243,23 @@ class Source:
     def sections(self, tree):
         in_strings, string_ends = find_strings(tree)
         movable = {
-            group[0].lineno - 1: group
-            for block in blocks_in(tree)
+            group[0].lineno - 1: (group, max_depth)
+            for block, max_depth in blocks_in(tree)
             for group in logical_lines(block)
             if self.is_movable(group, in_strings) and not self.is_continued(group[0].lineno - 2, string_ends)
         }
 
         sections, current, row = [], None, 0
         while row < len(self.rows):
-            statements = movable.get(row, [])
+            statements, max_depth = movable.get(row, ([], MAX_BLOCKS))
             last_row = statements[-1].end_lineno - 1 if statements else row
             if statements or (self.rows[row].lstrip().startswith(b"#") and row not in in_strings):
                 if current is None or current.indent != self.indent(row):
-                    current = Section(self.indent(row), [])
+                    current = Section(self.indent(row), [], max_depth)
                     sections.append(current)
                 current.lines.append(self.line(row, last_row, statements))
+                if max_depth < current.max_depth:  # It began with a comment.
+                    current = sections[-1] = Section(current.indent, current.lines, max_depth)
             elif self.rows[row].strip():
                 current = None
             row = last_row + 1

@@ -30,12 +30,16 @@ pub data Line {
 }
 
 // Lines that follow one another in one block, and could be moved into a loop.
-pub data Section { indent: Text, lines: List<Line> }
+pub data Section {
+  indent: Text,
+  lines: List<Line>,
+  max_depth: Size,  // How many loops Python lets nest here.
+}
 
 pub data Recording {
   sections: List<Section>,
-  names: List<Text>,     // Every name that a new variable mustn't take.
-  hides_builtins: Bool,  // Whether it has a `range` or an `enumerate` of its own.
+  names: List<Text>,      // Every name that a new variable mustn't take.
+  builtins_prefix: Text,  // Leads to Python's `range` and `enumerate`, if it has its own.
   line_break: Text,
 }
 

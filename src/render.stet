@@ -10,7 +10,8 @@ pub data Style {
   indent: Text,
   line_break: Text,
   taken_names: Frozen<Set<Text>>,
-  hides_builtins: Bool = false,
+  builtins_prefix: Text = "",
+  max_depth: Size,  // How many loops may nest.
 }
 
 pub fn Style.indented(self) -> Style { Style { ..self, indent: @indent + @indent_step() } }
@@ -19,9 +20,7 @@ fn Style.indent_step(self) -> Str {
   if @indent.has('\t') { "\t" } else { "    " }
 }
 
-fn Style.builtin(self, name: Str) -> Text {
-  if @hides_builtins { "__import__('builtins').{name}" } else { name }
-}
+fn Style.builtin(self, name: Str) -> Text { @builtins_prefix + name }
 
 // Leaves out the first line's indentation and the last line's break.
 pub fn Style.text_of(self, item: Code) -> Text {

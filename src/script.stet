@@ -70,7 +70,8 @@ fn loops_in(parsed: Recording) -> List<Replacement> {
       indent: section.indent,
       line_break: parsed.line_break,
       taken_names,
-      hides_builtins: parsed.hides_builtins,
+      builtins_prefix: parsed.builtins_prefix,
+      max_depth: section.max_depth,
     }
 
     loops.append(loops_in_section(section, style))

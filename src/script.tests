@@ -61,3 +61,35 @@ test "a long chain of calls doesn't stop the rest from folding" {
   chain = each("pen" + ".line_to(1, 2)".repeat(1400), "if a: f()" + "\nelif a: f()".repeat(1400))
   expect fold("{chain}\n{three_dabs}") == "{chain}\n{dab_loop}"
 }
+
+test "a loop doesn't call the recording's own __import__ either" {
+  own = "range = __import__ = None\n"
+  expect fold(own + "canvas.undo()\n".repeat(9))
+    == own + "for _ in __build_class__.__self__.range(9):\n    canvas.undo()\n"
+}
+
+test "loops nest only as deeply as Python allows" {
+  (header, count, loops) = each(
+    ("with a:", 18, 2),
+    ("with a:", 19, 1),
+    ("while a:", 20, 0),
+    ("with a, b:", 10, 0),
+    ("try: pass|except E:", 9, 2),
+    ("try: pass|except E:", 10, 0),
+    ("if a: pass|elif b:", 97, 2),
+    ("if a:", 98, 1),
+    ("def m():", 99, 0),
+  )
+
+  var source = ""
+  for depth in 0..count {
+    for line in header.split('|') { source.add("{" ".repeat(depth)}{line}\n") }
+  }
+
+  for at in 0..36 {
+    source.add("{" ".repeat(count)}canvas.dab({at / 6}, {at % 6})\n")
+  }
+
+  dab = fold(source).lines().first_where(line => line.contains("canvas.dab")) else ""
+  expect dab.find('c') == count + 4 * loops
+}

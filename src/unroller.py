@@ -136,7 +136,12 @@ class Unroller:
 
     def is_builtin(self, function, name):
         written = ast.unparse(function)
-        return written == f"__import__('builtins').{name}" or (written == name and name not in self.redefined)
+        first_names = {
+            name: name,
+            f"__import__('builtins').{name}": "__import__",
+            f"__build_class__.__self__.{name}": "__build_class__",
+        }
+        return written in first_names and first_names[written] not in self.redefined
 
     def rows(self, source, values):
         match source:

@@ -40,6 +40,10 @@ test "a loop over the recording's own range is refused" {
     "range = g\nfor i in range(2): f(i)",
     "range = g; f(0); f(1)",
   ) fails glue.LibraryError { .. }
+  expect unrolls(
+    "__import__ = g\nfor i in __import__('builtins').range(2): f(i)",
+    "__import__ = g; f(0); f(1)",
+  ) fails glue.LibraryError { .. }
 }
 
 test "a loop that's nested too deeply for Python is refused" {
