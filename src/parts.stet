@@ -1,8 +1,12 @@
 // A section is a list of parts, each of them a line or a loop. A loop remembers how it was rolled,
-// so that other lines can be rolled in the same way.
+// so that other lines can be rolled in the same way, and its inner loops can be unfolded again.
 import ./code { Code }
 import ./render { Style }
 import ./roll
+
+// Measuring a whole nest again for each of its loops takes quadratic time, so with more inner loops
+// than this, it's only done for those that don't pay by themselves.
+const small_nest_size = 30
 
 pub type Part {
   pub readonly code: Code,
@@ -12,7 +16,7 @@ pub type Part {
   plan: Plan,
 }
 
-type Plan = line | rolled(period: Size, plans: Frozen<List<Plan>>)
+type Plan = line | rolled(period: Size, run: Frozen<List<Part>>)
 
 pub fn Part.of_line(line: Code, style: Style) -> Part {
   Part { code: line, line_count: 1, size: style.size_of(line), depth: 0, plan: :line }
@@ -27,7 +31,7 @@ pub fn Part.of_loop(run: [Part], period: Size, style: Style) -> Part? {
     line_count: run.sum(part => part.line_count),
     size: style.size_of(rolled),
     depth,
-    plan: :rolled(period, Frozen.of(run.map(part => part.plan))),
+    plan: :rolled(period, Frozen.of(copy run)),
   }
 }
 
@@ -42,12 +46,103 @@ pub fn Part.of_nested_loop(run: [Part], body: [Part], style: Style) -> Part? {
 }
 
 fn follow(plan: Plan, run: [Part], edit next: Size, style: Style) -> Part? {
-  :rolled(period, plans) = plan else {
+  :rolled(period, models) = plan else {
     next += 1
     return run[next - 1]
   }
 
   var inner = List<Part>()
-  for inner_plan in plans.value { inner.push(try follow(inner_plan, run, edit next, style)) }
+  for model in models.value { inner.push(try follow(model.plan, run, edit next, style)) }
   Part.of_loop(inner, period, style)
+}
+
+// An inner loop is rolled for the text of its own run, and may stop paying once an outer loop has
+// moved that text into a table. This measures each one again, in its place.
+pub fn Part.trimmed(self, style: Style) -> Part {
+  claim result.size <= @size
+  claim inner_loops_pay(result, style)
+
+  var best = copy self
+  loop { best = trim_once(best, style) else return best }
+}
+
+// Writing out any one inner loop would make the part longer.
+pub spec fn inner_loops_pay(part: Part, style: Style) -> Bool {
+  routes_in(part).size > small_nest_size or every route in routes_in(part) {
+    if unfolded_at(part, route, style) is some(other) { part.size < other.size }
+  }
+}
+
+// Returns none if there's nothing to unfold.
+fn trim_once(part: Part, style: Style) -> Part? {
+  claim match result {
+    some(trimmed) => trimmed.size <= part.size
+    none => inner_loops_pay(part, style)
+  }
+
+  routes = routes_in(part)
+  var best = copy part, has_changed = false
+  for at, route in routes {
+    invariant has_changed or identical(best, part)
+    invariant has_changed or routes.size > small_nest_size or every done in routes[..at] {
+      if unfolded_at(part, done, style) is some(other) { part.size < other.size }
+    }
+
+    if routes.size > small_nest_size and pays_alone(best, route, style) { continue }
+    if unfolded_at(best, route, style) is some(other) and other.size <= best.size {
+      best = other
+      has_changed = true
+    }
+  }
+
+  if has_changed { best } else { none }
+}
+
+// Whether an inner loop would pay if the loops around it held nothing else.
+fn pays_alone(part: Part, route: [Size], style: Style) -> Bool {
+  nest = isolated(part, route, style) else return false
+  other = unfolded_at(nest, route.map(_ => Size(0)), style) else return true
+  nest.size < other.size
+}
+
+fn isolated(part: Part, route: [Size], style: Style) -> Part? {
+  at = route.first() else return part
+  :rolled(period, run) = part.plan else return none
+  var rounds = List<Part>()
+  for round in run.value.chunks(period) { rounds.push(try isolated(round[at], route[1..], style)) }
+  Part.of_loop(rounds, 1, style)
+}
+
+// The route to each inner loop, as its place in each body on the way. Later and deeper loops come
+// first, so that unfolding one leaves the routes after it as they were.
+fn routes_in(part: Part) -> List<List<Size>> {
+  :rolled(period, run) = part.plan else return []
+  var routes = List<List<Size>>()
+  for at, inner in reverse run.value[..period] {
+    if inner.plan is :line { continue }
+    for route in routes_in(inner) { routes.push([at] + route) }
+    routes.push([at])
+  }
+
+  routes
+}
+
+// Writes out an inner loop in every round. Returns none if the rounds would then differ.
+fn unfolded_at(part: Part, route: [Size], style: Style) -> Part? {
+  :rolled(period, run) = part.plan else return none
+  var rounds = List<List<Part>>()
+  for round in run.value.chunks(period) {
+    inner = round[route[0]]
+    :rolled(_, inner_run) = inner.plan else return none
+    written: List<Part> = if route.size == 1 {
+      inner_run.value
+    } else {
+      [try unfolded_at(inner, route[1..], style)]
+    }
+
+    rounds.push(round[..route[0]] + written + round[route[0] + 1..])
+  }
+
+  if rounds.any(round => round.size != rounds[0].size) { return none }
+  Part.of_loop(rounds.flat_map(round => round), rounds[0].size, style)
 }

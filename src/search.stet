@@ -14,7 +14,13 @@ const short_repeat_size = 10
 // Each level multiplies the work. Deeper loops are still found, from the inside out.
 const max_lookahead = 2
 
-pub fn fold(lines: [Code], style: Style, lookahead: Size = max_lookahead) -> List<Part> {
+pub fn fold(lines: [Code], style: Style) -> List<Part> {
+  claim every part in result { parts.inner_loops_pay(part, style) }
+
+  fold_lines(lines, style, max_lookahead).map(part => part.trimmed(style))
+}
+
+fn fold_lines(lines: [Code], style: Style, lookahead: Size) -> List<Part> {
   unfolded = lines.map(line => Part.of_line(line, style))
 
   // Starting with the innermost loops suits rounds whose inner runs differ in length.
@@ -105,7 +111,7 @@ fn Pass.folding_of(self, run: Run) -> Folding? {
 
 fn Pass.nested_loop_of(self, replaced: [Part], period: Size) -> Part? {
   if @lookahead == 0 or period == 1 { return none }
-  body = fold(replaced[..period].map(part => part.code), @style.indented(), @lookahead - 1)
+  body = fold_lines(replaced[..period].map(part => part.code), @style.indented(), @lookahead - 1)
   if body.size == period { none } else { Part.of_nested_loop(replaced, body, @style) }
 }
 

@@ -144,3 +144,17 @@ test "counters that take turns in one call are found, as in mirrored strokes" {
           canvas.dab(501 + 2 * i)
       """
 }
+
+test "an inner loop is unfolded again once an outer table has taken its long text" {
+  // With forty other loops, the nest is too large to measure whole for each of them.
+  others = List.filled_by(each(0, 40), at => "layer.filter_{at}()\n".repeat(5))
+  var lines = List<Text>()
+  for (paper, count) in [("rough", 5), ("smooth", 9), ("toned", 6)] {
+    lines.extend(others)
+    lines.append(List.filled(2, "tint('textures/watercolor/paper/{paper}.png')"))
+    lines.append(dabs(List.filled_by(count, at => 10 * at)))
+  }
+
+  expect folded(lines).lines().last_items(4)
+    == ["    tint(a)", "    tint(a)", "    for i in range(count):", "        canvas.dab(10 * i)"]
+}

@@ -3,6 +3,7 @@
 
 Comments are logged as if they were calls, and the rows outside the loops are compared as bytes.
 """
+import ast
 import io
 import os
 import random
@@ -117,6 +118,27 @@ def keeps_unfolded_text(script, recording):
     return recording.startswith(first) and recording[at:].endswith(b"\n" + rest[-1])
 
 
+def wasteful_loops(script):
+    """Yields each loop, at any depth, whose rounds would take no more text if they were written out."""
+    rows = script.splitlines(keepends=True)
+    for node in ast.walk(ast.parse(script)):
+        match node:
+            case ast.For(ast.Name(name), ast.Call(ast.Name("range"), [ast.Constant(count)])):
+                values = [b"%d" % at for at in range(count)]
+            case ast.For(ast.Name(name), ast.List(cells)) if all(cell.lineno == cell.end_lineno for cell in cells):
+                values = [rows[cell.lineno - 1][cell.col_offset : cell.end_col_offset] for cell in cells]
+            case _:
+                continue
+        indent, end = rows[node.body[0].lineno - 1][: node.body[0].col_offset], node.end_lineno
+        while end < len(rows) and rows[end].startswith(indent + b"#"):
+            end += 1
+        body = b"".join(row[len(indent) - node.col_offset :] for row in rows[node.iter.end_lineno : end])
+        pieces = re.split(rb"(?<![\w.'\"])%b(?![\w='])" % name.encode(), body)
+        folded = b"".join(rows[node.lineno - 1 : end])
+        if sum(len(value.join(pieces)) for value in values) <= len(folded):
+            yield folded
+
+
 def random_value(rng, depth):
     """A function from the rounds of the loops around a value to its text."""
     start, steps = rng.randint(-20, 20), [rng.choice([0, 1, -1, 5, 25]) for _ in range(depth)]
@@ -151,9 +173,18 @@ def random_macro(rng, depth):
     ]
 
 
+def random_washes(rng):
+    """Short runs of a long value, whose loops pay only until an outer table takes the value."""
+    lines, repeats = [], rng.randint(2, 3)
+    for _ in range(rng.randint(0, 4)):
+        lines += [f"tool.a('textures/watercolor/paper/{rng.randrange(999)}.png')"] * repeats
+        lines += [f"tool.dab({at}, 0)" for at in range(rng.randint(5, 9))]
+    return lines
+
+
 def random_recording(rng):
     """Returns a recording, and the asides that it has."""
-    lines = [line for _ in range(6) for line in random_macro(rng, 1)([0])]
+    lines = [line for _ in range(6) for line in random_macro(rng, 1)([0])] + random_washes(rng)
     indent = rng.choice(["  ", "\t"]) if rng.random() < 0.3 else ""
     line_break = rng.choice(["\n", "\r\n"])
     asides = [rng.choice(ASIDES).replace("?", str(number)) for number in range(rng.randint(0, 8))]
@@ -184,6 +215,7 @@ def main(count=60):
         assert keeps_unfolded_text(script, recording), f"seed {seed}: unfolded text changed"
         assert all(script.count(aside) == 1 for aside in asides), f"seed {seed}: an aside changed"
         assert len(script) <= len(recording), f"seed {seed}: the script grew"
+        assert not (loops := list(wasteful_loops(script))), f"seed {seed}: these loops save nothing: {loops}"
         recorded_size += len(recording)
         folded_size += len(script)
     assert folded_size < recorded_size / 2, f"{recorded_size} bytes only shrank to {folded_size}"
