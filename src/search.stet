@@ -14,6 +14,9 @@ const short_repeat_size = 10
 // Each level multiplies the work. Deeper loops are still found, from the inside out.
 const max_lookahead = 2
 
+// When runs are rolled eagerly, a steady round counts for this many of any other kind.
+const steady_weight = 4
+
 pub fn fold(lines: [Code], style: Style) -> List<Part> {
   claim every part in result { parts.inner_loops_pay(part, style) }
 
@@ -28,13 +31,15 @@ fn fold_lines(lines: [Code], style: Style, lookahead: Size) -> List<Part> {
   if lookahead == 0 { return inside_out }
 
   // Looking ahead suits inner loops that only pay once an outer loop shares them.
-  var foldings = Pass { parts: unfolded, style, lookahead }.foldings(), start = 0
-  for part in inside_out {
-    if part.line_count > 1 {
-      foldings.push(Folding { start, end: start + part.line_count, part })
-    }
+  var foldings = Pass { parts: unfolded, style, lookahead }.foldings()
+  foldings.append(foldings_in(inside_out))
 
-    start += part.line_count
+  // Rolling every inner run, whether or not it pays, suits those that differ in length
+  // and are also too short to pay alone.
+  var eager = copy unfolded
+  for _ in 0..lookahead {
+    eager = roll_eagerly(eager, style) else break
+    foldings.append(foldings_in(fold_in_passes(copy eager, style, 0)))
   }
 
   if foldings.is_empty() { return unfolded }
@@ -51,8 +56,54 @@ fn fold_in_passes(take start: List<Part>, style: Style, lookahead: Size) -> List
   }
 }
 
-// A loop that's shorter than the parts `start..end`, and could replace them.
+// A loop that could replace the parts `start..end`.
 data Folding { start: Size, end: Size, part: Part }
+
+fn foldings_in(folded: [Part]) -> List<Folding> {
+  var found = List<Folding>(), start = 0
+  for part in folded {
+    if part.line_count > 1 {
+      found.push(Folding { start, end: start + part.line_count, part })
+    }
+
+    start += part.line_count
+  }
+
+  found
+}
+
+// Rolls as many rounds as it can, and steady ones first, so that outer rounds come to look alike.
+fn roll_eagerly(current: [Part], style: Style) -> List<Part>? {
+  items = current.map(part => part.code)
+  var suggested = List<Run>(), offers = List<Offer>()
+  for repeat in repeats.find(items.map(code.shape_of)) {
+    for run in runs.longest_in(repeat) {
+      steady = trends.steady_pieces(items, run)
+      weight = if steady.is_empty() { 1 } else { steady_weight }
+      for piece in if steady.is_empty() { [run] } else { steady } {
+        offers.push(Offer {
+          start: piece.start,
+          end: piece.end(),
+          saving: weight * (piece.rounds - 1),
+          id: suggested.size,
+        })
+
+        suggested.push(piece)
+      }
+    }
+  }
+
+  var rolled = List<Part>(), done = 0
+  for offer in choice.best_of(offers, current.size) {
+    part =
+      Part.of_loop(current[offer.start..offer.end], suggested[offer.id].period, style) else continue
+    rolled.extend(current[done..offer.start])
+    rolled.push(part)
+    done = offer.end
+  }
+
+  if done == 0 { none } else { rolled + current[done..] }
+}
 
 // `lookahead` is how many levels of loop bodies are folded before a loop is measured.
 type Pass { parts: [Part], style: read Style, lookahead: Size }

@@ -158,3 +158,26 @@ test "an inner loop is unfolded again once an outer table has taken its long tex
   expect folded(lines).lines().last_items(4)
     == ["    tint(a)", "    tint(a)", "    for i in range(count):", "        canvas.dab(10 * i)"]
 }
+
+test "rows of different lengths are found, as in a triangle" {
+  rows = List.filled_by(9, row => grid(1, 3 + row, (_, column) => "{10 * column}, {7 * row}"))
+  expect folded(rows.flat_map(row => row)) == """
+    for i in range(9):
+        for j in range(3 + i):
+            canvas.dab(10 * j, 7 * i)
+    """
+}
+
+test "an inner run that's too short to fold by itself doesn't break up the outer loop" {
+  var lines = List<Text>()
+  for round, count in [9, 3, 8, 4, 7, 9, 3] {
+    lines.push("layer.select({round})\n" + "undo()\n".repeat(count))
+  }
+
+  expect folded(lines) == """
+    for i, count in enumerate([9, 3, 8, 4, 7, 9, 3]):
+        layer.select(i)
+        for _ in range(count):
+            undo()
+    """
+}

@@ -26,6 +26,25 @@ pub fn of_run(items: [Code], run: Run) -> List<Trend> {
   found
 }
 
+// Cuts a run into the pieces that need no table, and leaves out the rest.
+pub fn steady_pieces(items: [Code], run: Run) -> List<Run> {
+  if run.rounds < counter.min_steady_count { return [] }
+  values = of_run(items, run)
+  var pieces = List<Run>(), start = 0
+  while start < run.rounds {
+    var end = start + 1
+    while end < run.rounds and values.all(value => value.steady_from[end] <= start) { end += 1 }
+    if end - start < counter.min_steady_count {
+      start += 1
+    } else {
+      pieces.push(Run { ..run, start: run.start + start * run.period, rounds: end - start })
+      start = end
+    }
+  }
+
+  pieces
+}
+
 fn collect(take column: List<Code>, edit found: List<Trend>) {
   if roll.is_constant(column) { return }
   if not roll.has_matching_parts(column) { return found.push(Trend(column)) }

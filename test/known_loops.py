@@ -15,9 +15,7 @@ COLORS = ["red", "tan", "blue", "#6b4f2a", "#8a6a3b"]
 
 # The search is a heuristic. These are the seeds that it's known to miss, and by how many bytes.
 KNOWN_MISSES = {
-    1: 1, 6: 2737, 7: 336, 12: 5, 16: 549, 17: 9, 24: 92, 40: 1091, 66: 111, 71: 293, 77: 74, 80: 190, 84: 51,
-    89: 154, 90: 65, 94: 468, 95: 196, 96: 701, 108: 129, 109: 230, 126: 1, 129: 57, 133: 1959, 135: 234, 140: 390,
-    145: 1160, 146: 384,
+    1: 1, 6: 2263, 12: 5, 17: 1, 24: 92, 96: 193, 108: 129, 126: 1, 129: 36, 146: 384,
 }
 
 
