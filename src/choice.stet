@@ -3,11 +3,11 @@
 // An offer to fold the lines `start..end`. `id` is for the caller.
 pub data Offer { start: Size, end: Size, saving: Int, id: Size } where start < end
 
-spec fn are_apart(offers: [Offer]) -> Bool {
+pub spec fn are_apart(offers: [Offer]) -> Bool {
   every at in 1..offers.size { offers[at - 1].end <= offers[at].start }
 }
 
-spec fn total_saving(offers: [Offer]) -> Int { offers.sum(offer => offer.saving) }
+pub spec fn total_saving(offers: [Offer]) -> Int { offers.sum(offer => offer.saving) }
 
 pub fn best_of(offers: [Offer], line_count: Size) -> List<Offer> {
   require every offer in offers { offer.end <= line_count }

@@ -38,12 +38,51 @@ pub fn longest_in(repeat: Repeat) -> List<Run> {
   found
 }
 
+spec fn is_inside(run: Run, repeat: Repeat) -> Bool {
+  run.period % repeat.period == 0
+    and repeat.start <= run.start
+    and run.start + run.period * run.rounds <= repeat.end
+}
+
 pub fn all_in(repeat: Repeat) -> List<Run> {
+  // No run is left out.
+  claim every run: Run {
+    if is_inside(run, repeat) { result.has(run) }
+  }
+
   var found = List<Run>()
-  for period in repeat.period..=(repeat.end - repeat.start) / 2 by repeat.period {
-    for start in repeat.start..repeat.end {
-      for rounds in 2..=(repeat.end - start) / period { found.push(Run { start, period, rounds }) }
+  for period in 1..(repeat.end - repeat.start) / 2 + 1 {
+    invariant every run: Run {
+      if is_inside(run, repeat) and run.period < period { found.has(run) }
     }
+
+    if period % repeat.period == 0 { found.append(all_with_period(repeat, period)) }
+  }
+
+  found
+}
+
+fn all_with_period(repeat: Repeat, period: Size) -> List<Run> {
+  require period > 0
+  claim every run: Run {
+    if is_inside(run, repeat) and run.period == period { result.has(run) }
+  }
+
+  var found = List<Run>()
+  for start in repeat.start..repeat.end {
+    invariant every run: Run {
+      if is_inside(run, repeat) and run.period == period and run.start < start { found.has(run) }
+    }
+
+    most = (repeat.end - start) / period
+    here = List.filled_by(max(most - 1, 0), at => Run { start, period, rounds: at + 2 })
+    prove every run: Run {
+      if is_inside(run, repeat) and run.period == period and run.start == start {
+        run.rounds <= most and here[run.rounds - 2] == run
+      }
+    }
+
+    found.append(here)
   }
 
   found

@@ -168,14 +168,38 @@ fn Pass.nested_loop_of(self, replaced: [Part], period: Size) -> Part? {
 
 fn total_size(run: [Part]) -> Int { run.sum(part => part.size) }
 
+spec fn text_size(run: [Part]) -> Int { run.sum(part => part.size) }
+
+// The offer is for one of the foldings, and says what that really saves.
+spec fn is_honest(offer: Offer, current: [Part], foldings: [Folding]) -> Bool {
+  folding = foldings.get(offer.id) else return false
+  offer.start == folding.start
+    and offer.end == folding.end <= current.size
+    and offer.saving == text_size(current[offer.start..offer.end]) - folding.part.size
+}
+
 fn with_best(current: [Part], foldings: [Folding]) -> List<Part> {
+  // No other choice of the foldings leaves less text.
+  claim every other: [Offer] {
+    if choice.are_apart(other) and (every offer in other { is_honest(offer, current, foldings) }) {
+      text_size(result) <= text_size(current) - choice.total_saving(other)
+    }
+  }
+
   offers = List.filled_by(foldings.size, id => {
     Folding { start, end, part } = foldings[id]
     Offer { start, end, saving: total_size(current[start..end]) - part.size, id }
   })
 
+  prove every offer: Offer {
+    if is_honest(offer, current, foldings) { offers[offer.id] == offer }
+  }
+
+  chosen = choice.best_of(offers, current.size)
   var folded = List<Part>(), done = 0
-  for offer in choice.best_of(offers, current.size) {
+  for at, offer in chosen {
+    invariant text_size(folded) == text_size(current[..done]) - choice.total_saving(chosen[..at])
+
     folded.extend(current[done..offer.start])
     folded.push(foldings[offer.id].part)
     done = offer.end
