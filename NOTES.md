@@ -6,6 +6,8 @@
 - Is a name such as `Blend.MULTIPLY` a value that may go in a table? Only literals do, since a table
   is read before its loop starts, and a name such as `doc.active_layer` may change meanwhile.
 - How small is a "small table"? There's no limit: a table of any size is used if it saves text.
+- Does "save the most text" ask for the shortest possible script? Trying every nesting takes
+  exponential time, so the search tries the likely ones, and sometimes falls short of rule 4.
 
 ## Rules that must always hold
 1. The folded script makes exactly the calls that I recorded, with the same arguments, in the same
@@ -22,11 +24,13 @@
   one with a string that spans lines.
 - Rounds have to be written alike, apart from their values and the spaces around those.
 - A value is a literal, or a tuple, list, set or dict of literals. A number inside a string, a lambda
-  or a comprehension isn't one.
+  or a comprehension isn't one, and nor is `-True` or a number whose sign is on another line.
 - A counter takes at least three rounds. It's all ints or all floats, of up to 18 digits, and never
   -0.0. A float counter is written as a division, such as `(3 + i) / 10`, which doesn't drift.
 - A comment that's the same in every round moves into the loop. Blank lines inside a folded run are
   dropped, and don't count as text saved. Text is measured in bytes, and a tie stays unfolded.
+- An inner loop is judged as it's written in the outer one, over all of that one's rounds. So one
+  whose count varies also takes the rounds that would be too short to fold alone.
 - Each call still gets a list, set or dict of its own, since the painting tool may change it.
 - A table's variable is named after its keyword, setter, attribute or dict key, or else `a`, `b` and
   so on. Tables wrap at 88 columns, and recorded lines keep their layout.

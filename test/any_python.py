@@ -1,5 +1,5 @@
 #!/usr/bin/env python3
-"""Draws recordings from all of Python's grammar, in odd layouts. Each has to be accepted, and folded.
+"""Draws recordings from most of Python's grammar, in odd layouts. Each has to be accepted, and folded.
 
 They can't be run, so it's the program's own final check that compares the calls.
 """
