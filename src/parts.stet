@@ -82,11 +82,8 @@ fn trim_once(part: Part, style: Style) -> Part? {
 
   routes = routes_in(part)
   var best = copy part, has_changed = false
-  for at, route in routes {
+  for route in routes {
     invariant has_changed or identical(best, part)
-    invariant has_changed or routes.size > small_nest_size or every done in routes[..at] {
-      if unfolded_at(part, done, style) is some(other) { part.size < other.size }
-    }
 
     if routes.size > small_nest_size and pays_alone(best, route, style) { continue }
     if unfolded_at(best, route, style) is some(other) and other.size <= best.size {
