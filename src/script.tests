@@ -93,3 +93,8 @@ test "loops nest only as deeply as Python allows" {
   dab = fold(source).lines().first_where(line => line.contains("canvas.dab")) else ""
   expect dab.find('c') == count + 4 * loops
 }
+
+test "a #! or coding line stays at the top, even if each round has it" {
+  top = each("#!/usr/bin/env python3\n", "# -*- coding: latin-1 -*-\n", "#!python\n# coding=mbcs\n")
+  expect fold("{top}canvas.label('é')\n".repeat(6)).starts_with(top)
+}
