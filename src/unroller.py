@@ -1,6 +1,7 @@
 """The Python side of unroller.stet. It compares syntax trees and then lines, and runs neither script."""
 import ast
 import operator
+import re
 import sys
 import tokenize
 import warnings
@@ -44,6 +45,9 @@ def compare(script, recording):
     except SyntaxError:
         return Verdict.calls_differ
 
+    if how_to_run(script) != how_to_run(recording):
+        return Verdict.calls_differ
+
     # The parser accepts more nested loops than the compiler does.
     if not compiles(script) and compiles(recording):
         return Verdict.calls_differ
@@ -56,6 +60,16 @@ def compare(script, recording):
     except UnsafeLoop:
         return Verdict.calls_differ
     return Verdict.same if keeps_text(new_layout, old_layout) else Verdict.text_differs
+
+
+def how_to_run(source):
+    """The interpreter and the encoding that a script asks for. Its syntax tree shows neither."""
+    interpreter = re.match(r"#![^\r\n]*", source)
+
+    # This is PEP 263. Python's own detect_encoding refuses those of other systems, such as mbcs.
+    declaration = r"(?:[ \t\f]*(?:#[^\r\n]*)?(?:\r\n|\r|\n))??[ \t\f]*#[^\r\n]*?coding[:=][ \t]*([-\w.]+)"
+    encoding = re.match(declaration, source, re.ASCII)
+    return interpreter and interpreter[0], encoding and encoding[1]
 
 
 def compiles(source):

@@ -155,3 +155,11 @@ test "a comment inside a value has to go into the table with it" {
   expect Unroller.compare("for a in [[1,  # x\n], []]:\n  f(a)\n", recording) == :same
   expect Unroller.compare("for a in [[1], []]:\n  f(a)\n", recording) == :text_differs
 }
+
+test "a script has to ask for the recording's interpreter and encoding" {
+  (top, comment) = each(("", "#!python"), ("", "# coding: latin-1"), ("\n", "# vim: coding=mbcs"))
+  script = "{top}for _ in range(2):\n  {comment}\n  f()\n"
+  recording = top + "{comment}\nf()\n".repeat(2)
+  expect Unroller.compare(script, recording) == :calls_differ
+  expect Unroller.compare("g()\n" + script, "g()\n" + recording) == :same
+}
