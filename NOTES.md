@@ -19,7 +19,8 @@
 6. My recording is never run or overwritten.
 
 ## Other rules
-- A recording has to be UTF-8. Its byte-order mark is kept, and loops use its first kind of line break.
+- A recording has to be UTF-8, and is read as that whatever its coding line says. Its byte-order mark,
+  `#!` line and coding line stay at the top, and loops use its first kind of line break.
 - Calls and assignments fold, in any block but a class's body. Any other statement ends a run, as does
   one with a string that spans lines.
 - Rounds have to be written alike, apart from their values and the spaces around those.

@@ -253,7 +253,7 @@ class Source:
         while row < len(self.rows):
             statements, max_depth = movable.get(row, ([], MAX_BLOCKS))
             last_row = statements[-1].end_lineno - 1 if statements else row
-            if statements or (self.rows[row].lstrip().startswith(b"#") and row not in in_strings):
+            if statements or (self.is_plain_comment(row) and row not in in_strings):
                 if current is None or current.indent != self.indent(row):
                     current = Section(self.indent(row), [], max_depth)
                     sections.append(current)
@@ -264,6 +264,12 @@ class Source:
                 current = None
             row = last_row + 1
         return sections
+
+    def is_plain_comment(self, row):
+        """A #! line and a coding line aren't, since they only work at the top."""
+        text = self.rows[row]
+        is_directive = row < 2 and (text.startswith(b"#!") or re.search(rb"coding[:=]", text))
+        return text.lstrip().startswith(b"#") and not is_directive
 
     def is_continued(self, row, string_ends):
         """Whether a backslash joins this row to the next. One that ends a comment doesn't."""
