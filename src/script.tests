@@ -98,3 +98,18 @@ test "a #! or coding line stays at the top, even if each round has it" {
   top = each("#!/usr/bin/env python3\n", "# -*- coding: latin-1 -*-\n", "#!python\n# coding=mbcs\n")
   expect fold("{top}canvas.label('é')\n".repeat(6)).starts_with(top)
 }
+
+test "a loop doesn't call a range or an enumerate that came by import *" {
+  own = "from threading import *\n"  // Its `enumerate` lists threads.
+  calls = List.filled_by(6, at => "canvas.dab({at}, {at * at})\n").join("")
+  expect fold(own + calls).lines()[1]
+    == "for i, a in __import__('builtins').enumerate([0, 1, 4, 9, 16, 25]):"
+}
+
+test "a loop's variable can't be reached through a string or a namespace" {
+  source = each(
+    "exec('i = 77')\n{three_dabs}canvas.blur(eval('i'))\n",
+    "{three_dabs}canvas.run_preset(**locals())\n",
+  )
+  expect fold(source) == source
+}
