@@ -93,6 +93,13 @@ def name_defined_by(node):
     return getattr(node, "name", None)
 
 
+def sees_every_variable(node):
+    match node:
+        case ast.Name("eval" | "exec" | "globals" | "locals") | ast.Call(ast.Name("vars" | "dir"), []):
+            return True
+    return False
+
+
 def are_identical(a, b):
     """Unlike ==, this tells 1 from 1.0 and True, and 0.0 from -0.0."""
     if type(a) is not type(b):
@@ -113,7 +120,10 @@ class Unroller:
                 self.recorded_names.add(node.id)
             elif isinstance(node, ast.Global | ast.Nonlocal):
                 self.recorded_names.update(node.names)
+        if "*" in self.redefined:
+            self.redefined |= {"range", "enumerate"}
         self.recorded_names |= self.redefined
+        self.sees_every_variable = any(map(sees_every_variable, ast.walk(recorded)))
         self.is_in_class = False
 
         # These are by id. They hold their values, so that no id is used again.
@@ -142,7 +152,9 @@ class Unroller:
         return unrolled
 
     def loop(self, node, values):
-        if self.is_in_class or not all(isinstance(line, ACTIONS) or self.is_new_loop(line) for line in node.body):
+        if self.is_in_class or self.sees_every_variable:
+            raise UnsafeLoop
+        if not all(isinstance(line, ACTIONS) or self.is_new_loop(line) for line in node.body):
             raise UnsafeLoop
         rows = self.rows(node.iter, values)
         self.layout.loops.setdefault(node.lineno - 1, Loop(node)).counts.append(len(rows))

@@ -36,10 +36,11 @@ test "a loop can't take a recorded name, and a recorded loop stays a loop" {
 test "a script that isn't Python is refused" { expect not unrolls("for i in range(2):", "f(0)") }
 
 test "a loop over the recording's own range is refused" {
-  expect unrolls(
-    "range = g\nfor i in range(2): f(i)",
-    "range = g; f(0); f(1)",
-  ) fails glue.LibraryError { .. }
+  own = each("range = g", "from m import *")
+  expect unrolls("{own}\nfor i in range(2): f(i)", "{own}; f(0); f(1)") fails glue.LibraryError {
+    ..,
+  }
+
   expect unrolls(
     "__import__ = g\nfor i in __import__('builtins').range(2): f(i)",
     "__import__ = g; f(0); f(1)",
@@ -97,6 +98,12 @@ test "a loop can't take a name that's only defined, or add a member to a class" 
   expect not unrolls("{own}\nfor a in [1, 2]: f(a)", "{own}\nf(1); f(2)")
   expect not unrolls("class C:\n if x:\n  for a in [1]: f(a)", "class C:\n if x: f(1)")
   expect unrolls("class C:\n def m():\n  for a in [1]: f(a)", "class C:\n def m(): f(1)")
+}
+
+test "a loop can't add a variable to a recording that sees them all" {
+  look = each("eval(s)", "exec(s)", "g(globals())", "g(**locals())", "g(vars())", "g(dir())")
+  expect not unrolls("for a in [1, 2]: f(a)\n{look}", "f(1); f(2)\n{look}")
+  expect unrolls("for a in [1, 2]: f(a)\ng(dir, vars(x))", "f(1); f(2)\ng(dir, vars(x))")
 }
 
 test "an unfolded line has to stay as it was written" {

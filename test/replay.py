@@ -11,6 +11,7 @@ import re
 import subprocess
 import sys
 import tokenize
+import types
 from pathlib import Path
 
 # Each ? is a value.
@@ -43,6 +44,17 @@ ODD_VALUES = [
     "0.30000000000000004", "'a'", '"a"', "b'#'", "'a' 'b'", "[]", "[1, 2]", "(1,)", "(0, [1])", "{1: [2]}",
 ]
 PRELUDE = "i, a, _, size = 'i', 'a', '_', 'size'\n"
+
+# Lines for before and after a recording, which reach names that its text doesn't show.
+SURROUNDINGS = [
+    ("from host import *", "tool.show(j, b)"),
+    ("exec('j = k = b = c = color = 77')", "tool.show(eval('j, k, b, c, color'))"),
+    ("globals().update(j=1, b=2)", "tool.show(globals()['j'], globals()['b'])"),
+    ("look = locals", "tool.show(sorted(look()))"),
+    ("", "tool.show(sorted(vars()))"),
+    ("", "tool.show(dir())"),
+]
+sys.modules["host"] = types.SimpleNamespace(j=1, b=2, range=None, enumerate=None)
 
 
 class Unit:
@@ -200,14 +212,26 @@ def random_recording(rng):
     return written(PRELUDE) + body, [b"\n" + written(aside, indent) for aside in asides]
 
 
+def folded(recording, seed):
+    Path("recording.py").write_bytes(recording)
+    result = subprocess.run([os.environ["PROGRAM"], "recording.py"], capture_output=True)
+    assert result.returncode == 0, f"seed {seed}: {result.stderr}"
+    return result.stdout
+
+
+def check_hidden_names(count):
+    for seed in range(count):
+        before, after = SURROUNDINGS[seed % len(SURROUNDINGS)]
+        recording = b"%b\n%b%b\n" % (before.encode(), random_recording(random.Random(seed))[0], after.encode())
+        assert calls_of(folded(recording, seed)) == calls_of(recording), f"seed {seed}: a hidden name changed a call"
+
+
 def main(count=60):
+    check_hidden_names(count // 5)
     recorded_size = folded_size = 0
     for seed in range(count):
         recording, asides = random_recording(random.Random(seed))
-        Path("recording.py").write_bytes(recording)
-        result = subprocess.run([os.environ["PROGRAM"], "recording.py"], capture_output=True)
-        assert result.returncode == 0, f"seed {seed}: {result.stderr}"
-        script = result.stdout
+        script = folded(recording, seed)
         assert calls_of(script) == calls_of(recording), f"seed {seed}: the calls differ"
         assert calls_of(with_comments_as_calls(script)) == calls_of(with_comments_as_calls(recording)), (
             f"seed {seed}: the comments differ"
