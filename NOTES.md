@@ -35,7 +35,8 @@
 - Each call still gets a list, set or dict of its own, since the painting tool may change it.
 - A table's variable is named after its keyword, setter, attribute or dict key, or else `a`, `b` and
   so on. Tables wrap at 88 columns, and recorded lines keep their layout.
-- If the recording defines its own `range` or `enumerate`, loops reach Python's through `__import__`,
-  or through `__build_class__` if it defines that too.
-- Names that the text doesn't show, as from `import *` or in `eval`, can't be seen or avoided.
+- If the recording defines its own `range` or `enumerate`, or has an `import *` that might, loops reach
+  Python's through `__import__`, or through `__build_class__` if it defines that too.
+- A recording that uses `eval`, `exec`, `globals`, `locals`, `vars()` or `dir()` stays unfolded, since
+  those could see any variable that a loop adds.
 - Near Python's limits of 20 nested blocks and 99 indents, a run gets only as many loops as fit.

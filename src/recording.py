@@ -33,7 +33,7 @@ def parse(source):
     text = Source(source.encode())
     read, bound = names_in(tree)
     return Recording(
-        sections=text.sections(tree),
+        sections=[] if any(map(reaches_any_name, ast.walk(tree))) else text.sections(tree),
         names=sorted({*read, *bound, *keyword.kwlist, *LOOP_BUILTINS}),
         builtins_prefix=builtins_prefix(bound),
         line_break=text.line_break(),
@@ -41,10 +41,21 @@ def parse(source):
 
 
 def builtins_prefix(bound):
-    if bound.isdisjoint(LOOP_BUILTINS):
+    # There's no telling what `import *` brings. From threading, it's an `enumerate`.
+    if bound.isdisjoint({*LOOP_BUILTINS, "*"}):
         return ""
     # Any builtin function leads back to its module.
     return "__build_class__.__self__." if "__import__" in bound else "__import__('builtins')."
+
+
+def reaches_any_name(node):
+    """Whether this could see or set a loop's variable, whatever that's called."""
+    match node:
+        case ast.Name(name):
+            return name in ("eval", "exec", "globals", "locals")
+        case ast.Call(ast.Name(name), args=[]):
+            return name in ("vars", "dir")
+    return False
 
 
 def names_in(tree):

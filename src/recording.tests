@@ -70,3 +70,7 @@ test "offsets count bytes, including a byte-order mark" {
 test "invalid Python is refused" {
   expect Parser.parse("f()\ng(") fails InvalidPython { line_number: some(2), .. }
 }
+
+test "a variable called dir, or a method called eval, doesn't stop the folding" {
+  expect outline("dir = vars(x)\nmodel.eval(dir)") == ["dir = vars(x) | model.eval(dir)"]
+}
