@@ -12,3 +12,12 @@ for arguments in 'in.py -o hard.py' 'in.py -o soft.py' 'soft.py -o in.py' 'in.py
   test "$status $message" = '2 macrofold: --out would overwrite the recording'
   cmp in.py saved.py
 done
+
+# Nor is it written through standard output.
+status=0
+message=$("$PROGRAM" in.py 2>&1 >> in.py) || status=$?
+test "$status $message" = '2 macrofold: the script would overwrite the recording'
+status=0
+message=$("$PROGRAM" in.py 2>&1 1<> hard.py) || status=$?
+test "$status $message" = '2 macrofold: the script would overwrite the recording'
+cmp in.py saved.py
