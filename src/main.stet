@@ -22,16 +22,19 @@ claim never uses write except [run]
 
 fn write(out: Path?, folded: Str) { io.save_or_print(out, add => add(folded)) }
 
+fn destination(out: Path?) -> Path { out else "/dev/stdout" }
+
 fn run(options: Options) {
   // What's written is what folding made of the text that was read.
   claim before write(_, text) {
     any io.read_text(_, _) returned source { script.fold(source) returned text }
   }
 
-  // It never goes to the file that was read.
+  // It never goes to the file that was read, unless that's the terminal.
   claim before write(out, _) {
     every io.read_text(path, _) returned _ {
-      if out is some(target) { io.is_same_file(path, target) returned false }
+      io.is_same_file(path, destination(out)) returned false
+        or (out is none and Terminal.is_terminal(:output) returned true)
     }
   }
 
