@@ -40,7 +40,8 @@ fn run(options: Options) {
 
   path = options.recording.path()
   out = options.out?.path()
-  if out is some(target) and io.is_same_file(path, target) { fail WouldOverwrite {} }
+  is_shown = out is none and Terminal.is_terminal(:output)
+  if not is_shown and io.is_same_file(path, destination(out)) { fail WouldOverwrite {} }
   write(out, script.fold(io.read_text(path)))
 }
 
@@ -54,6 +55,9 @@ fn main() -> u8 {
           1,
           "macrofold: {options.recording}: {system.unquoted_line(place + problem.message)}",
         )
+      }
+      WouldOverwrite(_) if options.out is none => {
+        io.report(2, "macrofold: the script would overwrite the recording")
       }
       WouldOverwrite(_) => io.report(2, "macrofold: --out would overwrite the recording")
       io.Error(problem) => io.report(2, "macrofold: {problem}")
