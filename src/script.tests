@@ -113,3 +113,24 @@ test "a loop's variable can't be reached through a string or a namespace" {
   )
   expect fold(source) == source
 }
+
+test "a number counts in a slice, a condition, a second target or a del" {
+  form = each(
+    "canvas.pixels[?:].fill(0)",
+    "canvas.rotate(-radians(?))",
+    "canvas.rotate(? if is_flipped else 0)",
+    "canvas.select(depth > ?)",
+    "brush.size = presets[?] = 5",
+    "brush.size: int = ?",
+    "del document.layers[?]",
+  )
+
+  source = List.filled_by(6, at => form.replace("?", "{at}") + "\n").join("")
+  expect fold(source) == "for i in range(6):\n    {form.replace("?", "i")}\n"
+}
+
+test "an empty list that's assigned to isn't a value" {
+  source =
+    ["[]", "()", "()", "[]"].map(empty => "{empty}, brush.size = document.sizes()\n").join("")
+  expect fold(source).contains("[], brush.size")
+}
