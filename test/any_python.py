@@ -2,7 +2,9 @@
 """Draws recordings from most of Python's grammar, in odd layouts. Each has to be accepted, and folded.
 
 They can't be run, so it's the program's own final check that compares the calls.
+A steady number also has to become a counter, in each place where the grammar has one.
 """
+import ast
 import os
 import random
 import re
@@ -21,12 +23,14 @@ EXPRESSIONS = [
     "(x % ? >> ? | ? ^ ? & ?)", "(? < $ is not x)", "(? and $ or ?)", "(? if $ else ?)", "(lambda a=?, *b: $)",
     "[? for ` in $ if ?]", "{? for x in $}", "{x: ? for x in $}", "f(? for x in $)", "f'{x!r:>{`}} #'", "`",
     "f(\n?,  # it's\n\n\t?\n)", "f([?,  # \"\n# b\n ?])", "f(?, \\\n ?)", "f(  ?  ,?,)", "f(?\f)",
+    "(?if x else?)", "(x in?)", "(not?)", "(x or?)",
 ]
 STATEMENTS = [
     "$", "$", "$", "` = ?", "x = y[?] = ?, $", "x, *` = ?", "[] = ?", "x.` += ?", "x[?] //= ?, ?", "?, ?", "?", "x: $ = ?",
     "$; $", "$ ;", "$  # c", "$#\\", "$; \\\n$", "x = \\\n?", "$ \\\n ;", "\\\n$", "del x[?]", "assert $, ?", "raise $ from $",
     "pass", "return ?", "yield ?", "x = yield from $", "await f(?)", "f(` := ?)", "break", "continue", "global g1",
     "import `.b", "import m as `", "from . import `", "$; pass", "# c", "#", "# é\u2028\x0b\x85 ", "# type: int",
+    "[], x = ?",
 ]
 # Each of these lines is followed by a block.
 HEADERS = [
@@ -42,6 +46,8 @@ VALUES = [
     "'#'", "u'a'", "r'\\d'", "'\\d'", "b'\\0'", "'\\ud800'", "'😀'", "'a' \"b\"", "('a'\n'b')", "'''a\n # b'''", "'a\\\nb'",
     "(-\n1)", "(-  # c\n1)", "()", "[]", "{}", "{1}", "(1,)", "[[]]", "{1: [2]}", "(1,  # c\n2)", "[\n1,\n]",
 ]
+
+ACTIONS = (ast.Expr, ast.Assign, ast.AugAssign, ast.AnnAssign, ast.Delete)
 
 # This run goes wherever a loop may stand, and has to be gone from the script.
 WITNESS = "canvas.witness_that_folding_still_happens()"
@@ -123,7 +129,46 @@ def random_recording(rng):
     return rng.choice(["", "\ufeff", "# coding: utf-8\n", "from __future__ import annotations\n"]) + text
 
 
+def is_fixed(node):
+    """Whether this reads the number 777 late, or uses it as an object, as `(777).real` does."""
+    match node:
+        case ast.Lambda() | ast.GeneratorExp() | ast.ListComp() | ast.SetComp() | ast.DictComp():
+            return "777" in ast.unparse(node)
+        case ast.Attribute() | ast.Subscript() | ast.Starred():
+            return ast.unparse(node.value) in ("777", "-777")
+    return False
+
+
+def can_count(statement):
+    """Whether a loop can hold this, with a name in place of its ?."""
+    text = in_function([statement.replace("?", "777")])
+    if statement == "?" or re.search(r"\w\?|\?\w", statement) or not is_python(text):
+        return False
+    function = ast.parse(text).body[0]
+    return all(isinstance(line, ACTIONS) for line in function.body) and not any(map(is_fixed, ast.walk(function)))
+
+
+def in_function(lines):
+    return "async def m():\n" + "".join(f" {line}\n" for line in lines)
+
+
+def check_counters():
+    """Tries each ? of each statement, and of each expression inside each other one."""
+    forms = STATEMENTS + EXPRESSIONS + [outer.replace("$", inner) for outer in EXPRESSIONS for inner in EXPRESSIONS]
+    forms = {form.replace("$", "x").replace("`", "y") for form in forms if "\\" not in form}
+    statements = sorted(filter(can_count, (
+        form[:at].replace("?", "1") + "?" + form[at + 1 :].replace("?", "1")
+        for form in forms for at in range(len(form)) if form[at] == "?"
+    )))
+    runs = [[statement.replace("?", str(number)) for number in range(7001, 7009)] for statement in statements]
+    Path("recording.py").write_text("".join(map(in_function, runs)))
+    scripts = subprocess.check_output([os.environ["PROGRAM"], "recording.py"], text=True).split("async def")[1:]
+    missed = [statement for statement, script in zip(statements, scripts, strict=True) if "7008" in script]
+    assert not missed, f"{len(missed)} of {len(statements)} numbers didn't become counters, as in {missed[::50]}"
+
+
 def main(count=100):
+    check_counters()
     for seed in range(count):
         recording = random_recording(random.Random(seed))
         assert is_python(recording), f"seed {seed}: this test drew something that isn't Python"
