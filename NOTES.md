@@ -21,11 +21,12 @@
 ## Other rules
 - A recording has to be UTF-8, and is read as that whatever its coding line says. Its byte-order mark,
   `#!` line and coding line stay at the top, and loops use its first kind of line break.
-- Calls and assignments fold, in any block but a class's body. Any other statement ends a run, as does
+- Calls, assignments and `del` fold, in any block but a class's body. Any other statement ends a run, as does
   one with a string that spans lines.
 - Rounds have to be written alike, apart from their values and the spaces around those.
-- A value is a literal, or a tuple, list, set or dict of literals. A number inside a string, a lambda
-  or a comprehension isn't one, and nor is `-True` or a number whose sign is on another line.
+- A value is a literal, or a tuple, list, set or dict of literals. A number inside a string, a lambda,
+  a comprehension or an annotation isn't one. Nor is `-True`, a number whose sign is on another line,
+  a literal that's used as an object (`'a'.upper()`) or one that touches a keyword (`1if`).
 - A counter takes at least three rounds. It's all ints or all floats, of up to 18 digits, and never
   -0.0. A float counter is written as a division, such as `(3 + i) / 10`, which doesn't drift.
 - A comment that's the same in every round moves into the loop. Blank lines inside a folded run are

@@ -121,7 +121,7 @@ def logical_lines(block):
 def is_action(statement):
     if isinstance(statement, ast.Expr):
         return not isinstance(statement.value, ast.Constant)  # That may be a docstring.
-    return isinstance(statement, ast.Assign | ast.AugAssign)
+    return isinstance(statement, ast.Assign | ast.AugAssign | ast.AnnAssign | ast.Delete)
 
 
 def find_strings(tree):
@@ -165,6 +165,8 @@ def is_literal(node):
         case ast.UnaryOp(ast.USub() | ast.UAdd(), ast.Constant(value)):
             # There may be a comment after the sign, which a counter would lose.
             return type(value) in (int, float) and node.lineno == node.end_lineno
+        case ast.List(ctx=ast.Store() | ast.Del()) | ast.Tuple(ctx=ast.Store() | ast.Del()):
+            return False
     items = items_of(node)
     return items is not None and all(is_literal(item) for item, _ in items)
 
@@ -190,15 +192,24 @@ def literals_inside(node):
     match node:
         case ast.Expr() | ast.Attribute() | ast.Await() | ast.Starred():
             yield from literals_inside(node.value)
-        case ast.Assign(targets=[target, *_]) | ast.AugAssign(target=target):
-            yield from literals_inside(target)
-            yield from literals_at_bare(node.value, named_hole(label_of(target)))
+        case ast.UnaryOp(ast.USub() | ast.UAdd()):
+            yield from literals_inside(node.operand)
+        case ast.Assign() | ast.AugAssign() | ast.AnnAssign() | ast.NamedExpr():
+            targets = node.targets if isinstance(node, ast.Assign) else [node.target]
+            for target in targets:
+                yield from literals_inside(target)
+            yield from literals_at_bare(node.value, named_hole(label_of(targets[0])))
+        case ast.Delete():
+            for target in node.targets:
+                yield from literals_inside(target)
+        case ast.Yield() | ast.YieldFrom():
+            yield from literals_at_bare(node.value, UNNAMED)
         case ast.Subscript():
             yield from literals_inside(node.value)
             yield from literals_at_bare(node.slice, UNNAMED)
-        case ast.BinOp():
-            yield from literals_at(node.left, Hole(None, True))
-            yield from literals_at(node.right, Hole(None, True))
+        case ast.BinOp() | ast.UnaryOp() | ast.Slice() | ast.Compare() | ast.BoolOp() | ast.IfExp():
+            for child in ast.iter_child_nodes(node):
+                yield from literals_at(child, Hole(None, isinstance(node, ast.BinOp | ast.UnaryOp)))
         case ast.Call():
             yield from literals_inside(node.func)
             label = label_of(node.func) or ""
@@ -301,7 +312,13 @@ class Source:
         start = self.row_starts[row] + len(self.indent(row))
         end = self.row_starts[last_row] + len(self.rows[last_row])
         literals = [found for statement in statements for found in literals_inside(statement)]
+        literals = [(node, hole) for node, hole in literals if not self.touches_keyword(node)]
         return Line(start, end, not statements, *self.cut_out(start, end, literals))
+
+    def touches_keyword(self, node):
+        """Whether a name in its place would run into another word, as in `1if x else"a"`."""
+        start, end = self.start(node), self.end(node)
+        return self.data[start - 1 : start].isalpha() or self.data[end : end + 1].isalpha()
 
     def cut_out(self, start, end, literals):
         """Splits a stretch of the source into a template and the literals that fill it."""

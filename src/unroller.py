@@ -27,7 +27,7 @@ ARITHMETIC = {
 }
 
 # A round runs these once and at once, unlike the body of a `def` or a `while`.
-ACTIONS = (ast.Expr, ast.Assign, ast.AugAssign)
+ACTIONS = (ast.Expr, ast.Assign, ast.AugAssign, ast.AnnAssign, ast.Delete)
 
 # These may read a variable many times, or after its round is over.
 CLOSURES = (ast.Lambda, ast.GeneratorExp, ast.ListComp, ast.SetComp, ast.DictComp)
@@ -207,6 +207,9 @@ class Unroller:
                 return calculate(type(operation), self.data(left, values), self.data(right, values))
             case ast.UnaryOp(operation, operand):
                 return calculate(type(operation), self.data(operand, values))
+            case ast.AnnAssign(target, annotation, value, simple):
+                # An annotation may be kept as text, so a variable stays a name there.
+                return (ast.AnnAssign, self.data([target, value], values), self.data(annotation, {}), simple)
             case ast.AST():
                 kind, was_in_class = type(node), self.is_in_class
                 if kind in CLOSURES:

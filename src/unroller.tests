@@ -79,7 +79,8 @@ test "a list that's made anew each time is accepted, and so is a shared tuple" {
 }
 
 test "a variable that's read after its round is noticed" {
-  late = each("f(lambda: ?)", "f(x + ? for x in xs)", "def m(): f(?)", "async def m(): f(?)")
+  late =
+    each("x: T[?]", "f(lambda: ?)", "f(x + ? for x in xs)", "def m(): f(?)", "async def m(): f(?)")
   expect not unrolls(
     "for i in range(2):\n {late.replace("?", "i")}",
     "{late.replace("?", "0")}\n{late.replace("?", "1")}",

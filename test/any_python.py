@@ -130,11 +130,11 @@ def random_recording(rng):
 
 
 def is_fixed(node):
-    """Whether this reads the number 777 late, or uses it as an object, as `(777).real` does."""
+    """Whether this reads the number 777 late, uses it as an object, as `(777).real` does, or is just that."""
     match node:
         case ast.Lambda() | ast.GeneratorExp() | ast.ListComp() | ast.SetComp() | ast.DictComp():
             return "777" in ast.unparse(node)
-        case ast.Attribute() | ast.Subscript() | ast.Starred():
+        case ast.Attribute() | ast.Subscript() | ast.Starred() | ast.Expr():
             return ast.unparse(node.value) in ("777", "-777")
     return False
 
@@ -142,7 +142,7 @@ def is_fixed(node):
 def can_count(statement):
     """Whether a loop can hold this, with a name in place of its ?."""
     text = in_function([statement.replace("?", "777")])
-    if statement == "?" or re.search(r"\w\?|\?\w", statement) or not is_python(text):
+    if re.search(r"\w\?|\?\w", statement) or not is_python(text):
         return False
     function = ast.parse(text).body[0]
     return all(isinstance(line, ACTIONS) for line in function.body) and not any(map(is_fixed, ast.walk(function)))
