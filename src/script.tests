@@ -134,3 +134,13 @@ test "an empty list that's assigned to isn't a value" {
     ["[]", "()", "()", "[]"].map(empty => "{empty}, brush.size = document.sizes()\n").join("")
   expect fold(source).contains("[], brush.size")
 }
+
+test "a line at Python's limit of 200 brackets doesn't stop the rest from folding" {
+  deep = List.filled_by(6, at => "f{"(".repeat(200)}0.{3 + at}{")".repeat(200)}\n").join("")
+  expect fold(deep + three_dabs).ends_with(dab_loop)
+}
+
+test "a recording that's too deep for Python is refused as invalid" {
+  source = each("x = " + "-".repeat(14_000) + "y", "x = y" + " + y".repeat(14_000))
+  expect fold(source) fails recording.InvalidPython { .. }
+}
