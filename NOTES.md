@@ -40,4 +40,6 @@
   Python's through `__import__`, or through `__build_class__` if it defines that too.
 - A recording that uses `eval`, `exec`, `globals`, `locals`, `vars()` or `dir()` stays unfolded, since
   those could see any variable that a loop adds.
-- Near Python's limits of 20 nested blocks and 99 indents, a run gets only as many loops as fit.
+- Near Python's limits of 20 nested blocks and 99 indents, a run gets only as many loops as fit. A line
+  that's over 100 brackets deep stays unfolded, and so does all of a recording whose syntax tree is
+  within 100 levels of Python's 3,000.

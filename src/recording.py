@@ -5,6 +5,7 @@ import keyword
 import math
 import re
 import sys
+import tokenize
 import warnings
 from decimal import Decimal
 from itertools import accumulate
@@ -18,10 +19,12 @@ warnings.simplefilter("ignore")
 sys.setrecursionlimit(15_000)
 
 UNITS_LIMIT = 10**18  # The range of Units in recording.stet.
-MAX_BLOCKS, MAX_INDENTS = 20, 99  # Python's limits on nesting.
+MAX_BLOCKS, MAX_INDENTS, MAX_BRACKETS, MAX_LEVELS = 20, 99, 200, 3000  # Python's limits on nesting.
+ROOM_FOR_LOOPS = 100  # More brackets, and levels of the tree, than 20 loops can put around a value.
 STATEMENT_TAIL = re.compile(rb"\s*;?\s*(#.*)?")
 LOOP_BUILTINS = {"range", "enumerate"}
 UNNAMED = Hole(None, False)
+TOO_DEEP = "it's nested too deeply for Python"
 
 
 def parse(source):
@@ -29,15 +32,39 @@ def parse(source):
         tree = ast.parse(source.removeprefix("\ufeff"))
     except SyntaxError as error:
         raise InvalidPython(error.lineno, error.msg)
+    except (MemoryError, RecursionError):
+        raise InvalidPython(None, TOO_DEEP)
 
+    levels = levels_in(tree)
+    if levels > MAX_LEVELS:
+        raise InvalidPython(None, TOO_DEEP)
+
+    can_fold = levels + ROOM_FOR_LOOPS <= MAX_LEVELS and not any(map(reaches_any_name, ast.walk(tree)))
     text = Source(source.encode())
     read, bound = names_in(tree)
     return Recording(
-        sections=[] if any(map(reaches_any_name, ast.walk(tree))) else text.sections(tree),
+        sections=text.sections(tree) if can_fold else [],
         names=sorted({*read, *bound, *keyword.kwlist, *LOOP_BUILTINS}),
         builtins_prefix=builtins_prefix(bound),
         line_break=text.line_break(),
     )
+
+
+def levels_in(tree):
+    count, nodes = 0, [tree]
+    while nodes:
+        count, nodes = count + 1, [child for node in nodes for child in ast.iter_child_nodes(node)]
+    return count
+
+
+def has_room_for_brackets(rows):
+    """Whether a statement's values could go inside more brackets, in a table or a counter."""
+    limit = MAX_BRACKETS - ROOM_FOR_LOOPS
+    if sum(row.count(bracket) for row in rows for bracket in b"([{") <= limit:
+        return True  # Most lines don't need the slow tokenizer.
+    tokens = tokenize.generate_tokens((row.decode().lstrip() + "\n" for row in rows).__next__)
+    steps = ((token.string in "([{") - (token.string in ")]}") for token in tokens if token.type == tokenize.OP)
+    return max(accumulate(steps, initial=0)) <= limit
 
 
 def builtins_prefix(bound):
@@ -306,6 +333,7 @@ class Source:
             and first.col_offset == len(self.indent(row))
             and STATEMENT_TAIL.fullmatch(self.rows[last.end_lineno - 1], last.end_col_offset)
             and in_strings.isdisjoint(range(row, last.end_lineno))
+            and has_room_for_brackets(self.rows[row : last.end_lineno])
         )
 
     def line(self, row, last_row, statements):

@@ -74,3 +74,8 @@ test "invalid Python is refused" {
 test "a variable called dir, or a method called eval, doesn't stop the folding" {
   expect outline("dir = vars(x)\nmodel.eval(dir)") == ["dir = vars(x) | model.eval(dir)"]
 }
+
+test "only brackets that nest keep a line out, and not those side by side or in a string" {
+  source = each("f({"[1], ".repeat(300)})", "f('{"(".repeat(300)}')", "f()  # {"(".repeat(300)}")
+  expect outline(source).size == 1
+}
