@@ -181,3 +181,9 @@ test "an inner run that's too short to fold by itself doesn't break up the outer
             undo()
     """
 }
+
+test "values with cycles of different lengths repeat together" {
+  (colors, sizes) = (["red", "tan", "blue"], [2, 9, 4, 30])
+  lines = List.filled_by(240, at => "canvas.dab('{colors[at % 3]}', {sizes[at % 4]})")
+  expect folded(lines).starts_with("for _ in range(20):\n")
+}
