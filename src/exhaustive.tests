@@ -150,3 +150,25 @@ test "on thirty lines, trying every unnested loop seldom does better" {
   expect misses(100, 30, shortest_unnested)
     == [(2, 3), (5, 7), (14, 50), (26, 9), (38, 1), (49, 3), (74, 11), (96, 8), (99, 6)]
 }
+
+// A value for each of `size` lines, which counts, or goes in a cycle of up to six.
+fn drawn_rhythm(edit rng: random.Rng, size: Size) -> List<Text> {
+  (kind, step, cycle) = (rng.below(4), 1 + rng.below(30), 2 + rng.below(5))
+  choices = List.filled_by(cycle, _ => rng.below(1000))
+  List.filled_by(size, at => match kind {
+    0 => "{step * at}"
+    1 => "{step * (at / cycle) + choices[at % cycle]}"
+    2 => "{choices[at % cycle]}"
+    else => "'tip {choices[at % cycle]}'"
+  })
+}
+
+test "a long run of rhythms is no longer than its best single loop, of any period" {
+  set_time_limit(120s)
+  var rng = random.new(each(0..20))
+  values = List.filled_by(2 + rng.below(2), _ => drawn_rhythm(edit rng, 240))
+  calls_made = List.filled_by(240, at => "f({values.map(value => value[at]).join(", ")})")
+  lines = lines_of(calls_made.join("\n"))
+  found = size_of(searched(lines))
+  for rolled in loops_of(lines) { expect found <= size_of([rolled]) }
+}
