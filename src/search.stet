@@ -126,7 +126,7 @@ fn Pass.foldings(self) -> List<Folding> {
 fn Pass.foldings_within(self, items: [Code], run: Run) -> List<Folding> {
   values = trends.of_run(items, run)
   var outer_runs = Set<Run>(), nested = List<Folding>()
-  for cycle in values.flat_map(value => value.cycles()) {
+  for cycle in values.flat_map(value => value.cycles()) + trends.joint_cycles(values) {
     outer_runs.extend(runs.longest_in(cycle).map(outer => run.regrouped(outer)))
   }
 

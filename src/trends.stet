@@ -114,6 +114,20 @@ pub fn Trend.cycles(self) -> List<Repeat> {
   found.filter(repeat => repeat.period > 1)
 }
 
+// Where all the values go through their steps again, as cycles of 3 and 4 rounds do after 12.
+pub fn joint_cycles(values: [Trend]) -> List<Repeat> {
+  if values.size < 2 { return [] }
+  moves = List.filled_by(values[0].steps.size, round => values.map(value => value.move_from(round)))
+  repeats.find(moves)
+    .filter(repeat => repeat.period > 1)
+    .map(repeat => Repeat { ..repeat, end: repeat.end + 1 })
+}
+
+// The step to the next round, or else the value itself.
+fn Trend.move_from(self, round: Size) -> (Step?, List<Text>) {
+  if @steps[round] is some(step) { (step, []) } else { (none, atoms_in(@values[round])) }
+}
+
 fn atoms_in(value: Code) -> List<Text> {
   if value.form is :atom(text, _) { [text] } else { value.children.flat_map(atoms_in) }
 }
