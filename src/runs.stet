@@ -38,6 +38,19 @@ pub fn longest_in(repeat: Repeat) -> List<Run> {
   found
 }
 
+// Keeps as many runs as `budget` has room for the first rounds of, in their order. Those with the
+// most rounds get room first, since they can save the most for their size.
+pub fn affordable(suggested: [Run], budget: Int) -> List<Run> {
+  var left = budget, kept = Set<Run>()
+  for run in suggested.sorted_by(run => (-run.rounds, -run.period)) {
+    if run.period > left { continue }
+    left -= run.period
+    kept.add(run)
+  }
+
+  suggested.filter(run => kept.has(run))
+}
+
 spec fn is_inside(run: Run, repeat: Repeat) -> Bool {
   run.period % repeat.period == 0
     and repeat.start <= run.start

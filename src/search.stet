@@ -14,6 +14,11 @@ const short_repeat_size = 10
 // Each level multiplies the work. Deeper loops are still found, from the inside out.
 const max_lookahead = 2
 
+// The pixels of a slanted stroke have cycles at every scale, and so does each cycle's body. This
+// limits how many items the bodies that are tried within one run may have in all.
+const body_budget_per_item = 2
+const spare_body_budget = 1500
+
 // When runs are rolled eagerly, a steady round counts for this many of any other kind.
 const steady_weight = 4
 
@@ -130,7 +135,8 @@ fn Pass.foldings_within(self, items: [Code], run: Run) -> List<Folding> {
     outer_runs.extend(runs.longest_in(cycle).map(outer => run.regrouped(outer)))
   }
 
-  for outer in outer_runs {
+  budget = body_budget_per_item * (run.end() - run.start) + spare_body_budget
+  for outer in runs.affordable(outer_runs.keys(), budget) {
     nested.append(@folded_pieces(outer, trends.of_run(items, outer), []))
   }
 
