@@ -192,6 +192,13 @@ fn with_best(current: [Part], foldings: [Folding]) -> List<Part> {
     }
   }
 
+  // And that isn't because any part was dropped.
+  claim any made: [Offer] {
+    choice.are_apart(made)
+      and (every offer in made { is_honest(offer, current, foldings) })
+      and text_size(result) == text_size(current) - choice.total_saving(made)
+  }
+
   offers = List.filled_by(foldings.size, id => {
     Folding { start, end, part } = foldings[id]
     Offer { start, end, saving: total_size(current[start..end]) - part.size, id }
