@@ -7,7 +7,20 @@
   is read before its loop starts, and a name such as `doc.active_layer` may change meanwhile.
 - How small is a "small table"? There's no limit: a table of any size is used if it saves text.
 - Does "save the most text" ask for the shortest possible script? Trying every nesting takes
-  exponential time, so the search tries the likely ones, and sometimes falls short of rule 4.
+  exponential time, so the search tries the likely ones, and sometimes falls short of rule 4. It
+  does worst where an inner loop only pays deep in a nest, or one round's last calls look like the next
+  one's first.
+- May the script be a little longer if that's much quicker to find? For a slanted stroke it may, which
+  seldom costs anything. For different calls that take turns irregularly it isn't, since the same limit
+  there was four times as fast but gave up to 17% more text.
+- Should repeated blocks, such as `with undo_group():`, or numbered names, such as `layer1`, fold too?
+  They don't. A block's own lines still do.
+- Does the painting tool share its variables with the script, as a console does? It's taken not to. A
+  loop's variable, such as `i` or `type`, stays set afterwards, and would replace one of the tool's that
+  the recording never names. The alternative is to put each loop in a function.
+- Do any painting tools run Python 2? The script assumes 3, and in 2 `(3 + i) / 10` would be 0.
+- Is safety worth a clumsier script after `import *`, and no folding at all after `exec`? It's taken to
+  be (see the rules below), though few modules have their own `range` or `enumerate`.
 
 ## Rules that must always hold
 1. The folded script makes exactly the calls that I recorded, with the same arguments, in the same
