@@ -1,45 +1,30 @@
 # Notes
 
 ## Open questions about the spec
-- Should comments that differ from one repeat to the next, such as timestamps, be thrown away so
-  that the run can fold? They're kept, so such a run stays unfolded.
-- Is a name such as `Blend.MULTIPLY` a value that may go in a table? Only literals do, since a table
-  is read before its loop starts, and a name such as `doc.active_layer` may change meanwhile.
-- How small is a "small table"? There's no limit: a table of any size is used if it saves text.
-- Does "save the most text" ask for the shortest possible script? Trying every nesting takes
-  exponential time, so the search tries the likely ones, and sometimes falls short of rule 4. It
-  does worst where an inner loop only pays deep in a nest, or one round's last calls look like the next
-  one's first.
-- May the script be a little longer if that's much quicker to find? For a slanted stroke it may, which
-  seldom costs anything. For different calls that take turns irregularly it isn't, since the same limit
-  there was four times as fast but gave up to 17% more text.
-- Should repeated blocks, such as `with undo_group():`, or numbered names, such as `layer1`, fold too?
-  They don't. A block's own lines still do.
-- Does the painting tool share its variables with the script, as a console does? It's taken not to. A
-  loop's variable, such as `i` or `type`, stays set afterwards, and would replace one of the tool's that
-  the recording never names. The alternative is to put each loop in a function.
-- Do any painting tools run Python 2? The script assumes 3, and in 2 `(3 + i) / 10` would be 0.
-- Is safety worth a clumsier script after `import *`, and no folding at all after `exec`? It's taken to
-  be (see the rules below), though few modules have their own `range` or `enumerate`.
+None.
 
 ## Rules that must always hold
 1. The folded script makes exactly the calls that I recorded, with the same arguments, in the same
    order.
 2. A value becomes a counter only if every step fits exactly.
 3. Folding never makes a run, or my script, longer.
-4. Where foldings compete for the same lines, I get those that save the most text.
-5. Whatever isn't folded stays as I wrote it, and no loop takes over a name that I use.
+4. Where foldings compete for the same lines, I get the ones that save the most text, of those that
+   the search tries.
+5. Whatever isn't folded stays as I wrote it, and no loop takes over a name that I use. All that's
+   ever added outside a loop is one `from builtins import` line.
 6. My recording is never run or overwritten.
 
 ## Other rules
 - A recording has to be UTF-8, and is read as that whatever its coding line says. Its byte-order mark,
   `#!` line and coding line stay at the top, and loops use its first kind of line break.
 - Calls, assignments and `del` fold, in any block but a class's body. Any other statement ends a run, as does
-  one with a string that spans lines.
-- Rounds have to be written alike, apart from their values and the spaces around those.
+  one with a string that spans lines. So a block doesn't fold, though its own lines do.
+- Rounds have to be written alike, apart from their values and the spaces around those. So numbered
+  names, such as `layer1`, don't fold, and nor do rounds whose comments differ. No comment is thrown away.
 - A value is a literal, or a tuple, list, set or dict of literals. A number inside a string, a lambda,
   a comprehension or an annotation isn't one. Nor is `-True`, a number whose sign is on another line,
-  a literal that's used as an object (`'a'.upper()`) or one that touches a keyword (`1if`).
+  a literal that's used as an object (`'a'.upper()`) or one that touches a keyword (`1if`). Tables hold
+  none of my names, and may be any size.
 - A counter takes at least three rounds. It's all ints or all floats, of up to 18 digits, and never
   -0.0. A float counter is written as a division, such as `(3 + i) / 10`, which doesn't drift.
 - A comment that's the same in every round moves into the loop. Blank lines inside a folded run are
@@ -49,8 +34,13 @@
 - Each call still gets a list, set or dict of its own, since the painting tool may change it.
 - A table's variable is named after its keyword, setter, attribute or dict key, or else `a`, `b` and
   so on. Tables wrap at 88 columns, and recorded lines keep their layout.
-- If the recording defines its own `range` or `enumerate`, or has an `import *` that might, loops reach
-  Python's through `__import__`, or through `__build_class__` if it defines that too.
+- Loops below the last `import *` say plain `range` and `enumerate`. A new line directly after that
+  import (and whatever semicolons join to it), `from builtins import enumerate, range`, names just those
+  that they use, and ends with the loops' line break. It's used even where `__import__` would be
+  shorter, but if the script with it isn't shorter than the recording, the recording comes back unchanged.
+- Loops above that line reach Python's `range` and `enumerate` through `__import__`, or through
+  `__build_class__` if the recording defines that too. So do all loops, with no new line, if the recording
+  defines either name, has an `import *` and uses either name, or has an `import *` inside a block.
 - A recording that uses `eval`, `exec`, `globals`, `locals`, `vars()` or `dir()` stays unfolded, since
   those could see any variable that a loop adds.
 - Near Python's limits of 20 nested blocks and 99 indents, a run gets only as many loops as fit. A line
