@@ -187,3 +187,86 @@ test "values with cycles of different lengths repeat together" {
   lines = List.filled_by(240, at => "canvas.dab('{colors[at % 3]}', {sizes[at % 4]})")
   expect folded(lines).starts_with("for _ in range(20):\n")
 }
+
+test "a grid of grids gets all four loops" {
+  lines = List.filled_by(256, at => {
+    (x, y) = (200 * (at / 16 % 4) + 40 * (at % 4), 300 * (at / 64) + 60 * (at / 4 % 4))
+    "tool.rect({x}, {y}, 30, 50)"
+  })
+
+  expect folded(lines) == """
+    for i in range(4):
+        for j in range(4):
+            for k in range(4):
+                for i2 in range(4):
+                    tool.rect(200 * j + 40 * i2, 300 * i + 60 * k, 30, 50)
+    """
+}
+
+test "towers of different heights fold, though floors and towers end with the same call" {
+  var lines = List<Text>()
+  for tower, height in [7, 4, 9, 5, 8] {
+    lines.push("tool.new_layer()")
+    for floor in 0..height {
+      lines.append(List.filled_by(5, at => "tool.dab({200 * tower + 30 * at}, {60 * floor})"))
+      lines.push("tool.merge_down()")
+    }
+
+    lines.push("tool.merge_down()")
+  }
+
+  expect folded(lines) == """
+    for i, count in enumerate([7, 4, 9, 5, 8]):
+        tool.new_layer()
+        for j in range(count):
+            for k in range(5):
+                tool.dab(200 * i + 30 * k, 60 * j)
+            tool.merge_down()
+        tool.merge_down()
+    """
+}
+
+test "so do trees, which end with that call many times over" {
+  var lines = List<Text>()
+  for tree, height in [5, 7, 3, 6, 8, 5] {
+    for bough in 0..height {
+      (x, y) = (100 * tree, 30 * bough)
+      lines.push("tool.stroke({x}, {y}, length=40)")
+      lines.append(List.filled_by(5, at => "tool.stroke({x + 8 * at}, {y}, length=6)"))
+      lines.push("tool.smooth()")
+    }
+
+    lines.push("tool.smooth()\n".repeat(6))
+  }
+
+  expect folded(lines) == """
+    for i, count in enumerate([5, 7, 3, 6, 8, 5]):
+        for j in range(count):
+            tool.stroke(100 * i, 30 * j, length=40)
+            for k in range(5):
+                tool.stroke(100 * i + 8 * k, 30 * j, length=6)
+            tool.smooth()
+        for _ in range(6):
+            tool.smooth()
+    """
+}
+
+test "a cycle gets a table, though one of its values grows with the outer loop" {
+  var lines = List<Text>()
+  for layer, count in [8, 5, 6] {
+    lines.push("tool.add_layer({22 * layer})")
+    cycle = [40, 7, 19, 3, 25, 30 * layer].map(size => "tool.set_size({size})\n")
+    lines.push(cycle.join("").repeat(5))
+    lines.append(List.filled_by(count, at => "tool.dab({28 * layer + 40 * at})"))
+  }
+
+  expect folded(lines) == """
+    for i, count in enumerate([8, 5, 6]):
+        tool.add_layer(22 * i)
+        for _ in range(5):
+            for size in [40, 7, 19, 3, 25, 30 * i]:
+                tool.set_size(size)
+        for j in range(count):
+            tool.dab(28 * i + 40 * j)
+    """
+}
