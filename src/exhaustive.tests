@@ -142,13 +142,13 @@ fn misses(seeds: Size, size: Size, best_for: fn([Code]) -> List<Code>) -> List<(
 
 test "on ten lines, trying every nesting seldom does better" {
   set_time_limit(120s)
-  expect misses(200, 10, shortest_of_all) == [(13, 6), (14, 35), (74, 7)]
+  expect misses(200, 10, shortest_of_all) == [(14, 35), (74, 7)]
 }
 
 test "on thirty lines, trying every unnested loop seldom does better" {
   set_time_limit(120s)
   expect misses(100, 30, shortest_unnested)
-    == [(2, 3), (5, 7), (14, 50), (26, 9), (38, 1), (49, 3), (74, 11), (96, 8), (99, 6)]
+    == [(2, 3), (5, 7), (14, 50), (26, 8), (38, 1), (49, 3), (74, 11), (96, 8), (99, 6)]
 }
 
 // A value for each of `size` lines, which counts, or goes in a cycle of up to six.

@@ -13,10 +13,10 @@ pub type Part {
   pub readonly line_count: Size,  // How many lines it stands for.
   pub readonly size: Int,         // The size of its text.
   depth: Size,                    // How many loops nest in it.
-  plan: Plan,
+  pub readonly plan: Plan,
 }
 
-type Plan = line | rolled(period: Size, run: Frozen<List<Part>>)
+pub type Plan = line | rolled(period: Size, run: Frozen<List<Part>>)
 
 pub fn Part.of_line(line: Code, style: Style) -> Part {
   Part { code: line, line_count: 1, size: style.size_of(line), depth: 0, plan: :line }
@@ -102,7 +102,8 @@ fn pays_alone(part: Part, route: [Size], style: Style) -> Bool {
   nest.size < other.size
 }
 
-fn isolated(part: Part, route: [Size], style: Style) -> Part? {
+// The nest with nothing in it but the loop that `route` leads to.
+pub fn isolated(part: Part, route: [Size], style: Style) -> Part? {
   at = route.first() else return part
   :rolled(period, run) = part.plan else return none
   var rounds = List<Part>()
@@ -112,7 +113,7 @@ fn isolated(part: Part, route: [Size], style: Style) -> Part? {
 
 // The route to each inner loop, as its place in each body on the way. Later and deeper loops come
 // first, so that unfolding one leaves the routes after it as they were.
-fn routes_in(part: Part) -> List<List<Size>> {
+pub fn routes_in(part: Part) -> List<List<Size>> {
   :rolled(period, run) = part.plan else return []
   var routes = List<List<Size>>()
   for at, inner in reverse run.value[..period] {
@@ -122,6 +123,18 @@ fn routes_in(part: Part) -> List<List<Size>> {
   }
 
   routes
+}
+
+// Changes the loop that `route` leads to, in every round of the loops around it.
+pub fn changed_at(part: Part, route: [Size], style: Style, change: fn(Part) -> Part?) -> Part? {
+  at = route.first() else return change(part)
+  :rolled(period, run) = part.plan else return none
+  var changed = copy run.value
+  for inner in at..changed.size by period {
+    changed[inner] = try changed_at(changed[inner], route[1..], style, change)
+  }
+
+  Part.of_loop(changed, period, style)
 }
 
 // Writes out an inner loop in every round. Returns none if the rounds would then differ.

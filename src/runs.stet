@@ -4,6 +4,9 @@ import ./repeats { Repeat }
 
 const max_stray_items = 3
 
+// In a repeat of up to this many items, every run is tried.
+const short_repeat_size = 10
+
 // `rounds` rounds of `period` items each.
 pub data Run { start: Size, period: Size, rounds: Size } where period > 0 and rounds >= 2
 
@@ -19,6 +22,8 @@ pub fn Run.regrouped(self, outer: Run) -> Run {
     rounds: outer.rounds,
   }
 }
+
+pub fn is_short(repeat: Repeat) -> Bool { repeat.end - repeat.start <= short_repeat_size }
 
 // The repeat's longest runs, one for each place where a round might begin. Lines just outside the
 // real rounds can look like part of one, but seldom more than a few.

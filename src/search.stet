@@ -1,4 +1,5 @@
 // Looks for the loops that shorten a section the most.
+import ./bodies
 import ./choice { Offer }
 import ./code { Code }
 import ./parts { Part }
@@ -7,9 +8,6 @@ import ./repeats
 import ./runs { Run }
 import ./split
 import ./trends { Trend }
-
-// In a repeat of up to this many items, every run is tried.
-const short_repeat_size = 10
 
 // Each level multiplies the work. Deeper loops are still found, from the inside out.
 const max_lookahead = 2
@@ -25,7 +23,7 @@ const steady_weight = 4
 pub fn fold(lines: [Code], style: Style) -> List<Part> {
   claim every part in result { parts.inner_loops_pay(part, style) }
 
-  fold_lines(lines, style, max_lookahead).map(part => part.trimmed(style))
+  fold_lines(lines, style, max_lookahead).map(part => bodies.refined(part, style).trimmed(style))
 }
 
 fn fold_lines(lines: [Code], style: Style, lookahead: Size) -> List<Part> {
@@ -117,7 +115,7 @@ fn Pass.foldings(self) -> List<Folding> {
   items = @parts.map(part => part.code)
   var found = List<Folding>()
   for repeat in repeats.find(items.map(code.shape_of)) {
-    if repeat.end - repeat.start <= short_repeat_size {
+    if runs.is_short(repeat) {
       found.append(runs.all_in(repeat).filter_map(run => @folding_of(run)))
     } else {
       for run in runs.longest_in(repeat) { found.append(@foldings_within(items, run)) }
@@ -131,7 +129,7 @@ fn Pass.foldings(self) -> List<Folding> {
 fn Pass.foldings_within(self, items: [Code], run: Run) -> List<Folding> {
   values = trends.of_run(items, run)
   var outer_runs = Set<Run>(), nested = List<Folding>()
-  for cycle in values.flat_map(value => value.cycles()) + trends.joint_cycles(values) {
+  for cycle in trends.cycles_in(values) {
     outer_runs.extend(runs.longest_in(cycle).map(outer => run.regrouped(outer)))
   }
 

@@ -89,8 +89,13 @@ pub fn Trend.width(self, start: Size, end: Size) -> Int {
   @width_before[end] - @width_before[start]
 }
 
+// The cycles of each of a run's values, and of all of them together.
+pub fn cycles_in(values: [Trend]) -> List<Repeat> {
+  values.flat_map(value => value.cycles()) + joint_cycles(values)
+}
+
 // The longer rhythms in a value, counted in rounds, as when the dabs of a grid start a new row.
-pub fn Trend.cycles(self) -> List<Repeat> {
+fn Trend.cycles(self) -> List<Repeat> {
   // The values may come again, as in 0 5 9 0 5 9.
   var found = repeats.find(@values.map(atoms_in))
 
@@ -115,7 +120,7 @@ pub fn Trend.cycles(self) -> List<Repeat> {
 }
 
 // Where all the values go through their steps again, as cycles of 3 and 4 rounds do after 12.
-pub fn joint_cycles(values: [Trend]) -> List<Repeat> {
+fn joint_cycles(values: [Trend]) -> List<Repeat> {
   if values.size < 2 { return [] }
   moves = List.filled_by(values[0].steps.size, round => values.map(value => value.move_from(round)))
   repeats.find(moves)
