@@ -148,7 +148,7 @@ test "on ten lines, trying every nesting seldom does better" {
 test "on thirty lines, trying every unnested loop seldom does better" {
   set_time_limit(120s)
   expect misses(100, 30, shortest_unnested)
-    == [(2, 3), (5, 7), (14, 50), (26, 8), (38, 1), (49, 3), (74, 11), (96, 8), (99, 6)]
+    == [(2, 3), (5, 7), (14, 50), (38, 1), (49, 3), (74, 11), (96, 8), (99, 6)]
 }
 
 // A value for each of `size` lines, which counts, or goes in a cycle of up to six.

@@ -1,4 +1,5 @@
 // Looks for the loops that shorten a section the most.
+import ./alike
 import ./bodies
 import ./choice { Offer }
 import ./code { Code }
@@ -20,10 +21,30 @@ const spare_body_budget = 1500
 // When runs are rolled eagerly, a steady round counts for this many of any other kind.
 const steady_weight = 4
 
+// Refining takes time, and seldom saves a folding that's over this many times as long as another.
+const max_rival_ratio = 2
+
 pub fn fold(lines: [Code], style: Style) -> List<Part> {
   claim every part in result { parts.inner_loops_pay(part, style) }
 
-  fold_lines(lines, style, max_lookahead).map(part => bodies.refined(part, style).trimmed(style))
+  unfolded = lines.map(line => Part.of_line(line, style))
+  searched = fold_lines(lines, style, max_lookahead)
+  var foldings = foldings_in(searched)
+
+  // Rolling like runs all in one way suits rounds that differ in length, where it's unclear which
+  // loop a line belongs to. Any level may be the last one that's worth rolling so.
+  for level in alike.levels(unfolded, style) {
+    rival = fold_in_passes(level, style, 0)
+    if total_size(rival) <= max_rival_ratio * total_size(searched) {
+      foldings.append(foldings_in(rival))
+    }
+  }
+
+  // One loop is often found several times, and refining it once is enough.
+  var seen = Set<(Size, Size, Int)>()
+  foldings.retain(each => seen.add((each.start, each.end, each.part.size)))
+  for edit each in foldings { each.part = bodies.refined(each.part, style) }
+  with_best(unfolded, foldings).map(part => part.trimmed(style))
 }
 
 fn fold_lines(lines: [Code], style: Style, lookahead: Size) -> List<Part> {

@@ -251,6 +251,21 @@ test "so do trees, which end with that call many times over" {
     """
 }
 
+test "a few towers of one height aren't folded without the next" {
+  var lines = List<Text>()
+  for tower, height in [3, 3, 3, 3, 4] {
+    lines.push("tool.smooth()")
+    for floor in 0..height {
+      lines.push("tool.smooth()")
+      lines.append(
+        List.filled_by(5, at => "tool.stroke({224 * tower + 15 * at}, {26 * floor}, length=6)")
+      )
+    }
+  }
+
+  expect folded(lines).starts_with("for i, count in enumerate([3, 3, 3, 3, 4]):\n")
+}
+
 test "a cycle gets a table, though one of its values grows with the outer loop" {
   var lines = List<Text>()
   for layer, count in [8, 5, 6] {

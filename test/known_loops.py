@@ -14,7 +14,7 @@ CALLS = [
 COLORS = ["red", "tan", "blue", "#6b4f2a", "#8a6a3b"]
 
 # The search is a heuristic. These are the seeds that it's known to miss, and by how many bytes.
-KNOWN_MISSES = {1: 1, 6: 2263, 12: 5, 17: 1, 108: 129, 126: 1, 129: 36}
+KNOWN_MISSES = {1: 1, 17: 1, 126: 1, 129: 36}
 
 
 class Loop:
