@@ -144,3 +144,14 @@ test "a recording that's too deep for Python is refused as invalid" {
   source = each("x = " + "-".repeat(14_000) + "y", "x = y" + " + y".repeat(14_000))
   expect fold(source) fails recording.InvalidPython { .. }
 }
+
+test "a loop doesn't take one of Python's own names" {
+  source = [("r", 200), ("g", 255), ("b", 90), ("a", 131)]
+    .map(((channel, most)) => "canvas.levels(type=\"{channel}\", max={most})\n")
+    .join("")
+  expect fold(source) == """
+    for type2, max2 in [("r", 200), ("g", 255), ("b", 90), ("a", 131)]:
+        canvas.levels(type=type2, max=max2)
+
+    """
+}
