@@ -1,5 +1,6 @@
 """The Python side of unroller.stet. It compares syntax trees and then lines, and runs neither script."""
 import ast
+import builtins
 import operator
 import re
 import sys
@@ -153,6 +154,8 @@ class Unroller:
 
     def loop(self, node, values):
         if self.is_in_class or self.sees_every_variable:
+            raise UnsafeLoop
+        if any(hasattr(builtins, name) for name in variables_in(node.target)):
             raise UnsafeLoop
         if not all(isinstance(line, ACTIONS) or self.is_new_loop(line) for line in node.body):
             raise UnsafeLoop

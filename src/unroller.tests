@@ -101,6 +101,11 @@ test "a loop can't take a name that's only defined, or add a member to a class" 
   expect unrolls("class C:\n def m():\n  for a in [1]: f(a)", "class C:\n def m(): f(1)")
 }
 
+test "a loop can't take one of Python's own names" {
+  name = each("max", "type", "id")
+  expect not unrolls("for i, {name} in enumerate([1, 2]): f({name})", "f(1); f(2)")
+}
+
 test "a loop can't add a variable to a recording that sees them all" {
   look = each("eval(s)", "exec(s)", "g(globals())", "g(**locals())", "g(vars())", "g(dir())")
   expect not unrolls("for a in [1, 2]: f(a)\n{look}", "f(1); f(2)\n{look}")
