@@ -33,7 +33,8 @@ None.
   whose count varies also takes the rounds that would be too short to fold alone.
 - Each call still gets a list, set or dict of its own, since the painting tool may change it.
 - A table's variable is named after its keyword, setter, attribute or dict key, or else `a`, `b` and
-  so on. Tables wrap at 88 columns, and recorded lines keep their layout.
+  so on. If I use that name, or it's one of Python's builtins, it gets a number, as in `max2`.
+- Tables wrap at 88 columns, and recorded lines keep their layout.
 - Loops below the last `import *` say plain `range` and `enumerate`. A new line directly after that
   import (and whatever semicolons join to it), `from builtins import enumerate, range`, names just those
   that they use, and ends with the loops' line break. It's used even where `__import__` would be

@@ -1,5 +1,6 @@
 """The Python side of recording.stet: finds the lines that a loop could hold, and their literals."""
 import ast
+import builtins
 import codecs
 import keyword
 import math
@@ -23,6 +24,8 @@ MAX_BLOCKS, MAX_INDENTS, MAX_BRACKETS, MAX_LEVELS = 20, 99, 200, 3000  # Python'
 ROOM_FOR_LOOPS = 100  # More brackets, and levels of the tree, than 20 loops can put around a value.
 STATEMENT_TAIL = re.compile(rb"\s*;?\s*(#.*)?")
 LOOP_BUILTINS = {"range", "enumerate"}
+# Python adds the last few as it starts, though not in this sandbox.
+BUILTINS = {*dir(builtins), "copyright", "credits", "exit", "help", "license", "quit"}
 UNNAMED = Hole(None, False)
 TOO_DEEP = "it's nested too deeply for Python"
 
@@ -44,7 +47,7 @@ def parse(source):
     read, bound = names_in(tree)
     return Recording(
         sections=text.sections(tree) if can_fold else [],
-        names=sorted({*read, *bound, *keyword.kwlist, *LOOP_BUILTINS}),
+        names=sorted({*read, *bound, *keyword.kwlist, *BUILTINS}),
         builtins_prefix=builtins_prefix(bound),
         line_break=text.line_break(),
     )

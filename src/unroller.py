@@ -18,6 +18,9 @@ sys.setrecursionlimit(15_000)
 
 BYTE_ORDER_MARK = "\ufeff"
 
+# The sandbox's Python lacks those that the module `site` adds.
+BUILTINS = vars(builtins).keys() | {"copyright", "credits", "exit", "help", "license", "quit"}
+
 ARITHMETIC = {
     ast.Add: operator.add,
     ast.Sub: operator.sub,
@@ -155,7 +158,7 @@ class Unroller:
     def loop(self, node, values):
         if self.is_in_class or self.sees_every_variable:
             raise UnsafeLoop
-        if any(hasattr(builtins, name) for name in variables_in(node.target)):
+        if not BUILTINS.isdisjoint(variables_in(node.target)):
             raise UnsafeLoop
         if not all(isinstance(line, ACTIONS) or self.is_new_loop(line) for line in node.body):
             raise UnsafeLoop

@@ -102,7 +102,7 @@ test "a loop can't take a name that's only defined, or add a member to a class" 
 }
 
 test "a loop can't take one of Python's own names" {
-  name = each("max", "type", "id")
+  name = each("max", "type", "license")
   expect not unrolls("for i, {name} in enumerate([1, 2]): f({name})", "f(1); f(2)")
 }
 
