@@ -46,3 +46,17 @@ test "a recording that can't be read writes nothing" with scenarios {
     expect read_file("out.py") is none
   })
 }
+
+test "a coding line that could hide calls is refused" with scenarios {
+  with_tool(() => {
+    dabs = List.filled_by(6, at => "canvas.dab({at}, 5)  # +AAo-canvas.undo()\n").join("")
+    write_file("seven.py", "# coding: utf-7\n" + dabs)
+    expect run_command(each("seven.py", "seven.py -o out.py")) == CommandResult {
+      exit_code: 2,
+      stderr: "macrofold: seven.py: its coding line names utf-7, "
+        + "in which ASCII text doesn't always mean itself\n",
+    }
+
+    expect read_file("out.py") is none
+  })
+}
