@@ -15,8 +15,11 @@ None.
 6. My recording is never run or overwritten.
 
 ## Other rules
-- A recording has to be UTF-8, and is read as that whatever its coding line says. Its byte-order mark,
-  `#!` line and coding line stay at the top, and loops use its first kind of line break.
+- A recording has to be UTF-8, and is read as that. Its byte-order mark, `#!` line and coding line stay
+  at the top, and loops use its first kind of line break.
+- It's refused if its coding line names an encoding in which ASCII text doesn't always mean itself, such
+  as utf-7, hz or utf-16. Under gbk, shift_jis and their like, that's only if one of its own ASCII bytes
+  would be read as the end of another character. An encoding that's unknown here, as mbcs is, is accepted.
 - Calls, assignments and `del` fold, in any block but a class's body. Any other statement ends a run, as does
   one with a string that spans lines. So a block doesn't fold, though its own lines do.
 - Rounds have to be written alike, apart from their values and the spaces around those. So numbered

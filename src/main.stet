@@ -3,7 +3,7 @@ import cli
 import glue
 import io
 import system
-import ./recording { InvalidPython }
+import ./recording { InvalidPython, MisleadingEncoding }
 import ./script
 
 // Folds the repetition in a recorded Python script into loops over counters and tables.
@@ -55,6 +55,11 @@ fn main() -> u8 {
           1,
           "macrofold: {options.recording}: {system.unquoted_line(place + problem.message)}",
         )
+      }
+      MisleadingEncoding(encoding) => {
+        reason =
+          "its coding line names {encoding.name}, in which ASCII text doesn't always mean itself"
+        io.report(2, "macrofold: {options.recording}: {system.unquoted_line(reason)}")
       }
       WouldOverwrite(_) if options.out is none => {
         io.report(2, "macrofold: the script would overwrite the recording")

@@ -11,7 +11,7 @@ import warnings
 from decimal import Decimal
 from itertools import accumulate
 
-from stet import Hole, InvalidPython, Line, Literal, Number, Recording, Section, Template
+from stet import Hole, InvalidPython, Line, Literal, MisleadingEncoding, Number, Recording, Section, Template
 
 # A path such as "C:\Work" makes the parser warn, which is no concern of this tool.
 warnings.simplefilter("ignore")
@@ -23,6 +23,9 @@ UNITS_LIMIT = 10**18  # The range of Units in recording.stet.
 MAX_BLOCKS, MAX_INDENTS, MAX_BRACKETS, MAX_LEVELS = 20, 99, 200, 3000  # Python's limits on nesting.
 ROOM_FOR_LOOPS = 100  # More brackets, and levels of the tree, than 20 loops can put around a value.
 STATEMENT_TAIL = re.compile(rb"\s*;?\s*(#.*)?")
+CODING_LINE = re.compile(  # This is PEP 263.
+    r"\ufeff?(?:[ \t\f]*(?:#[^\r\n]*)?(?:\r\n|\r|\n))??[ \t\f]*#[^\r\n]*?coding[:=][ \t]*([-\w.]+)", re.ASCII
+)
 LOOP_BUILTINS = {"range", "enumerate"}
 # Python adds the last few as it starts, though not in this sandbox.
 BUILTINS = {*dir(builtins), "copyright", "credits", "exit", "help", "license", "quit"}
@@ -31,6 +34,9 @@ TOO_DEEP = "it's nested too deeply for Python"
 
 
 def parse(source):
+    if (coding := CODING_LINE.match(source)) and can_mislead(coding[1], source):
+        raise MisleadingEncoding(coding[1])
+
     try:
         tree = ast.parse(source.removeprefix("\ufeff"))
     except SyntaxError as error:
@@ -51,6 +57,28 @@ def parse(source):
         builtins_prefix=builtins_prefix(bound),
         line_break=text.line_break(),
     )
+
+
+def can_mislead(encoding, source):
+    """Whether ASCII text might mean something else in this encoding."""
+    try:
+        decoder = codecs.getincrementaldecoder(encoding)
+    except LookupError:
+        return False  # It may be another system's code page, as mbcs is.
+
+    try:
+        b" ".decode(encoding)  # This fails for a codec that isn't for text.
+        # A decoder holds back a byte that may begin an escape, as + does in utf-7.
+        if any(decoder().decode(bytes([byte])) != chr(byte) for byte in range(128)):
+            return True
+    except (LookupError, UnicodeError):
+        return True
+
+    # In gbk and its like, ASCII only changes where it's read as the end of another character.
+    try:
+        return source.encode().decode(encoding).encode("ascii", "ignore") != source.encode("ascii", "ignore")
+    except UnicodeError:
+        return False  # Python can't run this recording, so it has no calls to change.
 
 
 def levels_in(tree):

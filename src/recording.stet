@@ -45,6 +45,10 @@ pub data Recording {
 
 pub data InvalidPython { line_number: Int?, message: Text }
 
+// The coding line names an encoding in which Python might find calls that the text doesn't show.
+pub data MisleadingEncoding { name: Text }
+
 pub port Parser {
-  parse(source: Str) readonly -> Recording fails InvalidPython | glue.LibraryError
+  parse(source: Str) readonly -> Recording
+    fails InvalidPython | MisleadingEncoding | glue.LibraryError
 }
