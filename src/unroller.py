@@ -57,13 +57,30 @@ def compare(script, recording):
         return Verdict.calls_differ
 
     recorded = ast.parse(recording.removeprefix(BYTE_ORDER_MARK))
-    unroller, new_layout, old_layout = Unroller(recorded), Layout(script), Layout(recording)
+    unroller = Unroller(recorded)
+    if new_import := unroller.accept_import(folded):
+        script = without_line(script, new_import, recording)
+        if script is None:
+            return Verdict.text_differs
+        folded = ast.parse(script.removeprefix(BYTE_ORDER_MARK))
+
+    new_layout, old_layout = Layout(script), Layout(recording)
     try:
         if not are_identical(unroller.unroll(folded, new_layout), unroller.unroll(recorded, old_layout)):
             return Verdict.calls_differ
     except UnsafeLoop:
         return Verdict.calls_differ
     return Verdict.same if keeps_text(new_layout, old_layout) else Verdict.text_differs
+
+
+def without_line(script, node, recording):
+    """Returns None unless the statement has a row to itself, which ends as the recording's first does."""
+    rows, row = script.encode().splitlines(keepends=True), node.lineno - 1
+    line_break = re.search(r"\r\n|\r|\n|$", recording)[0]
+    line = (ast.unparse(node) + line_break).encode()
+    if not rows[row].startswith(line):
+        return None
+    return b"".join([*rows[:row], rows[row][len(line) :], *rows[row + 1 :]]).decode()
 
 
 def how_to_run(source):
@@ -124,14 +141,28 @@ class Unroller:
                 self.recorded_names.add(node.id)
             elif isinstance(node, ast.Global | ast.Nonlocal):
                 self.recorded_names.update(node.names)
+        self.recorded_names |= self.redefined
         if "*" in self.redefined:
             self.redefined |= {"range", "enumerate"}
-        self.recorded_names |= self.redefined
+        self.restored_from = {}  # The line from which a new import makes each of those Python's again.
         self.sees_every_variable = any(map(sees_every_variable, ast.walk(recorded)))
         self.is_in_class = False
 
         # These are by id. They hold their values, so that no id is used again.
         self.tables, self.handed_out = {}, {}
+
+    def accept_import(self, script):
+        """Finds a new import of `range` or `enumerate` that no `import *` can undo, and notes what it restores."""
+        if "*" not in self.redefined:
+            return None
+        last_star = max((node.lineno for node in ast.walk(script) if name_defined_by(node) == "*"), default=0)
+        for node in script.body:
+            match node:
+                case ast.ImportFrom("builtins", aliases, 0) if node.lineno > last_star:
+                    names = set(map(ast.unparse, aliases))
+                    if names <= {"range", "enumerate"} - self.recorded_names:
+                        self.restored_from = dict.fromkeys(names, node.lineno)
+                        return node
 
     def unroll(self, tree, layout):
         """Also notes in `layout` where the actions and the new loops are."""
@@ -168,6 +199,8 @@ class Unroller:
 
     def is_builtin(self, function, name):
         written = ast.unparse(function)
+        if written == name and name in self.restored_from:
+            return function.lineno >= self.restored_from[name]  # The import's own line is gone by now.
         first_names = {
             name: name,
             f"__import__('builtins').{name}": "__import__",

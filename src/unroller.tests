@@ -47,6 +47,47 @@ test "a loop over the recording's own range is refused" {
   ) fails glue.LibraryError { .. }
 }
 
+// In these, a bar separates lines, and LOOP stands for a loop or else for its calls.
+fn compare_lines(script: Str, recording: Str) -> Verdict? {
+  looped = script.replace("LOOP", "for i in range(2):\n f(i)").replace("|", "\n")
+  recorded = recording.replace("LOOP", "f(0)\nf(1)").replace("|", "\n")
+  Unroller.compare(looped, recorded) catch glue.LibraryError { .. } { return none }
+}
+
+test "a new import makes range safe for the loops below it" {
+  expect compare_lines("from m import *|from builtins import range|LOOP", "from m import *|LOOP")
+    == :same
+}
+
+test "but not if it comes too soon or too late, may not run, or brings something else" {
+  (script, recording) = each(
+    ("from builtins import range|from m import *|LOOP", "from m import *|LOOP"),
+    ("from m import *|LOOP|from builtins import range|", "from m import *|LOOP|"),
+    (
+      "from m import *|from builtins import range|if x: from n import *|LOOP",
+      "from m import *|if x: from n import *|LOOP",
+    ),
+    (
+      "from m import *|if x:| g()| from builtins import range|LOOP",
+      "from m import *|if x:| g()|LOOP",
+    ),
+    ("from m import *|from builtins import enumerate|LOOP", "from m import *|LOOP"),
+    ("from m import *|from builtins import max as range|LOOP", "from m import *|LOOP"),
+    ("from m import *|from builtins import max, range|LOOP", "from m import *|LOOP"),
+    ("from m import *|from .builtins import range|LOOP", "from m import *|LOOP"),
+  )
+  expect compare_lines(script, recording) is none | some(:calls_differ)
+}
+
+test "a new import can't replace a name that the recording uses, or add other text" {
+  expect compare_lines(
+    "from m import *|from builtins import range|g(range)",
+    "from m import *|g(range)",
+  ) == :calls_differ
+  line = each("from builtins import range  # new", "from builtins import range\r")
+  expect compare_lines("from m import *|{line}|LOOP", "from m import *|LOOP") == :text_differs
+}
+
 test "a loop that's nested too deeply for Python is refused" {
   blocks = List.filled_by(20, depth => "with a:\n" + " ".repeat(depth + 1)).join("")
   expect not unrolls(blocks + "for i in range(2): f(i)", blocks + "f(0); f(1)")
