@@ -55,6 +55,7 @@ def parse(source):
         sections=text.sections(tree) if can_fold else [],
         names=sorted({*read, *bound, *keyword.kwlist, *BUILTINS}),
         builtins_prefix=builtins_prefix(bound),
+        import_at=None if LOOP_BUILTINS & (read | bound) else text.after_star_imports(tree),
         line_break=text.line_break(),
     )
 
@@ -104,6 +105,10 @@ def builtins_prefix(bound):
         return ""
     # Any builtin function leads back to its module.
     return "__build_class__.__self__." if "__import__" in bound else "__import__('builtins')."
+
+
+def is_star_import(node):
+    return isinstance(node, ast.ImportFrom) and node.names[0].name == "*"
 
 
 def reaches_any_name(node):
@@ -344,6 +349,22 @@ class Source:
                 current = None
             row = last_row + 1
         return sections
+
+    def after_star_imports(self, tree):
+        """Where the line after the last `import *` begins, or None if there's none or a block has one."""
+        stars = [at for at, statement in enumerate(tree.body) if is_star_import(statement)]
+        if not stars or len(stars) < sum(map(is_star_import, ast.walk(tree))):
+            return None
+
+        # Semicolons and backslashes may carry its line on.
+        (_, string_ends), row = find_strings(tree), tree.body[stars[-1]].lineno - 1
+        for statement in tree.body[stars[-1] :]:
+            if statement.lineno - 1 > row:
+                break
+            row = statement.end_lineno - 1
+            while self.is_continued(row, string_ends):
+                row += 1
+        return self.row_starts[row + 1]
 
     def is_plain_comment(self, row):
         """A #! line and a coding line aren't, since they only work at the top."""

@@ -40,6 +40,8 @@ pub data Recording {
   sections: List<Section>,
   names: List<Text>,      // Every name that a new variable mustn't take.
   builtins_prefix: Text,  // Leads to Python's `range` and `enumerate`, if it has its own.
+  // Where a new line could import those two again, which spares the loops below it the prefix.
+  import_at: Size?,
   line_break: Text,
 }
 

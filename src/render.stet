@@ -22,6 +22,14 @@ fn Style.indent_step(self) -> Str {
 
 fn Style.builtin(self, name: Str) -> Text { @builtins_prefix + name }
 
+// Whether any of the item's loops calls this one of Python's builtins.
+pub fn calls(item: Code, builtin: Str) -> Bool {
+  :for_loop(variables) = item.form else return false
+  (variables.columns.is_empty() and builtin == "range")
+    or (not variables.columns.is_empty() and variables.has_counter and builtin == "enumerate")
+    or item.children.any(child => calls(child, builtin))
+}
+
 // Leaves out the first line's indentation and the last line's break.
 pub fn Style.text_of(self, item: Code) -> Text {
   var writer = Writer { style: self }

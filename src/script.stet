@@ -1,5 +1,5 @@
 // Turns a recording into a folded script, by replacing runs of its text with loops.
-import ./code
+import ./code { Code }
 import ./recording { Parser, Recording, Section }
 import ./render { Style }
 import ./search
@@ -14,12 +14,12 @@ pub fn fold(source: Str) -> Text {
   // The script is shorter than the recording, or else is the recording.
   claim if succeeds { result.size < source.size or result == source }
 
-  // It's the recording with some runs replaced, each by shorter text, and every other byte kept.
+  // It's the recording with some runs replaced, each by shorter text, and maybe one import added.
+  // Every other byte is kept.
   claim if succeeds {
     any Parser.parse(_) returned parsed {
-      any loops: [Replacement] {
-        result.bytes == spliced(source.bytes, loops)
-          and every each in loops { is_shorter(each) and replaces_a_run(each, parsed) }
+      any changes: [Replacement] {
+        result.bytes == spliced(source.bytes, changes) and are_allowed(changes, parsed)
       }
     }
   }
@@ -29,13 +29,18 @@ pub fn fold(source: Str) -> Text {
   claim Parser.parse(source) called
   claim after Parser.parse(_) returned _ { Unroller.compare called }
 
-  folded = splice(source, loops_in(Parser.parse(source)))
+  var folded = splice(source, changes_to(Parser.parse(source)))
+
+  // The import may cost more than the loops save.
+  if folded.size >= source.size { folded = splice(source, []) }
   if Unroller.compare(folded, source) is not :same { fail UnrollsDifferently {} }
   folded
 }
 
 // New text for the bytes `start..end`.
 data Replacement { start: Size, end: Size, text: Text }
+
+data Loop { replacement: Replacement, code: Code }
 
 spec fn is_shorter(replacement: Replacement) -> Bool {
   replacement.start + replacement.text.size < replacement.end
@@ -51,6 +56,27 @@ spec fn replaces_a_run(replacement: Replacement, parsed: Recording) -> Bool {
   any section in parsed.sections { is_within(replacement, section) }
 }
 
+spec fn is_loop(change: Replacement, parsed: Recording) -> Bool {
+  is_shorter(change) and replaces_a_run(change, parsed)
+}
+
+spec fn adds_the_import(change: Replacement, parsed: Recording) -> Bool {
+  parsed.import_at == change.start
+    and change.end == change.start
+    and any names in ["enumerate, range", "enumerate", "range"] {
+      change.text == "from builtins import " + names + parsed.line_break
+    }
+}
+
+// All are loops, except that one may add the import.
+spec fn are_allowed(changes: [Replacement], parsed: Recording) -> Bool {
+  any odd: Int {
+    every at, change in changes {
+      is_loop(change, parsed) or (at == odd and adds_the_import(change, parsed))
+    }
+  }
+}
+
 // Works from the end, so that no replacement moves the bytes of the next.
 spec fn spliced(source: [u8], replacements: [Replacement]) -> [u8] {
   last = replacements.last() else return source
@@ -60,17 +86,43 @@ spec fn spliced(source: [u8], replacements: [Replacement]) -> [u8] {
     + source[last.end..]
 }
 
-fn loops_in(parsed: Recording) -> List<Replacement> {
-  claim every each in result { is_shorter(each) and replaces_a_run(each, parsed) }
+// The loops, and the import that those below it need, in order.
+fn changes_to(parsed: Recording) -> List<Replacement> {
+  claim are_allowed(result, parsed)
+
+  loops = loops_in(parsed)
+  var changes = loops.map(each => each.replacement)
+  at = parsed.import_at else return changes
+  first_below = changes.find_where(each => each.start >= at) else return changes
+  below = loops[first_below..]
+  names = match (any_calls(below, "enumerate"), any_calls(below, "range")) {
+    (true, true) => "enumerate, range"
+    (true, false) => "enumerate"
+    (false, true) => "range"
+    (false, false) => return changes
+  }
+
+  text = "from builtins import " + names + parsed.line_break
+  changes.insert(first_below, Replacement { start: at, end: at, text })
+  changes
+}
+
+fn any_calls(loops: [Loop], builtin: Str) -> Bool {
+  loops.any(each => render.calls(each.code, builtin))
+}
+
+fn loops_in(parsed: Recording) -> List<Loop> {
+  claim every each in result { is_loop(each.replacement, parsed) }
 
   taken_names = Frozen.of(Set.of(parsed.names))
-  var loops = List<Replacement>()
+  var loops = List<Loop>()
   for section in parsed.sections {
+    is_below_import = parsed.import_at is some(at) and section.lines[0].start >= at
     style = Style {
       indent: section.indent,
       line_break: parsed.line_break,
       taken_names,
-      builtins_prefix: parsed.builtins_prefix,
+      builtins_prefix: if is_below_import { "" } else { parsed.builtins_prefix },
       max_depth: section.max_depth,
     }
 
@@ -78,23 +130,20 @@ fn loops_in(parsed: Recording) -> List<Replacement> {
   }
 
   // The search takes all line breaks to be one size, which a file with LF and CR LF doesn't have.
-  loops.retain(each => each.text.size < each.end - each.start)
+  loops.retain(each => each.replacement.text.size < each.replacement.end - each.replacement.start)
   loops
 }
 
-fn loops_in_section(section: Section, style: Style) -> List<Replacement> {
-  claim every each in result { is_within(each, section) }
+fn loops_in_section(section: Section, style: Style) -> List<Loop> {
+  claim every each in result { is_within(each.replacement, section) }
 
-  var loops = List<Replacement>(), done = 0
+  var loops = List<Loop>(), done = 0
   for part in search.fold(section.lines.map(code.from_line), style) {
     start = section.lines[done].start
     done += part.line_count
     if part.line_count > 1 {
-      loops.push(Replacement {
-        start,
-        end: section.lines[done - 1].end,
-        text: style.text_of(part.code),
-      })
+      (end, text) = (section.lines[done - 1].end, style.text_of(part.code))
+      loops.push(Loop { replacement: Replacement { start, end, text }, code: part.code })
     }
   }
 
@@ -102,9 +151,8 @@ fn loops_in_section(section: Section, style: Style) -> List<Replacement> {
 }
 
 fn splice(source: Str, replacements: [Replacement]) -> Text {
-  proved require every each in replacements { is_shorter(each) }
+  proved require every each in replacements { each.start <= each.end }
   claim result.bytes == spliced(source.bytes, replacements)
-  claim result.size < source.size or result == source
 
   var text = "", done = 0
   for at, replacement in replacements {

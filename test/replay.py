@@ -54,6 +54,15 @@ SURROUNDINGS = [
     ("", "tool.show(sorted(vars()))"),
     ("", "tool.show(dir())"),
 ]
+
+# With either of the last two, loops can't rely on a new import.
+STAR_IMPORTS = [
+    "from host import *",
+    "from host import *; tool.show(\n    j)  # both",
+    "from host import *\ndef later():\n" + "    tool.undo()\n" * 9 + "later()",
+    "if tool: from host import *",
+    "from host import *\ntool.show(range)",
+]
 sys.modules["host"] = types.SimpleNamespace(j=1, b=2, range=None, enumerate=None)
 
 
@@ -226,8 +235,27 @@ def check_hidden_names(count):
         assert calls_of(folded(recording, seed)) == calls_of(recording), f"seed {seed}: a hidden name changed a call"
 
 
+def check_star_imports(count):
+    """Puts imports that spoil `range` and `enumerate` between recordings, and runs them all twice over."""
+    for seed in range(count):
+        rng = random.Random(seed)
+        imports = rng.choices(STAR_IMPORTS, weights=[8, 4, 4, 1, 1], k=rng.randint(1, 3))
+        pieces = [*imports, *("\n".join(random_macro(rng, 1)([0]) + random_washes(rng)) for _ in range(3))]
+        rng.shuffle(pieces)
+        recording = (PRELUDE + "\n".join(pieces) + "\n").encode()
+        script = folded(recording, seed)
+        assert calls_of(script * 2) == calls_of(recording * 2), f"seed {seed}: an import * changed a call"
+        assert len(script) < len(recording) or script == recording, f"seed {seed}: the script grew"
+        if set(imports) <= set(STAR_IMPORTS[:3]):
+            below = script.rpartition(b"import *")[2]
+            names = b", ".join(name for name in (b"enumerate", b"range") if b" in %b(" % name in below)
+            assert b"__import__" not in below, f"seed {seed}: a loop is clumsier than it need be"
+            assert re.findall(b"from builtins import (.*)", script) == [names] * bool(names), f"seed {seed}"
+
+
 def main(count=60):
     check_hidden_names(count // 5)
+    check_star_imports(count // 2)
     recorded_size = folded_size = 0
     for seed in range(count):
         recording, asides = random_recording(random.Random(seed))
