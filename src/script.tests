@@ -240,3 +240,9 @@ test "a loop doesn't take one of Python's own names" {
 
     """
 }
+
+test "a comment that a backslash joins to the line above stays there" {
+  (joined, round) = ("canvas.clear() \\\n", "# Undo\ncanvas.undo()\n")
+  expect fold(joined + round.repeat(9)).starts_with(joined + "# Undo\n")
+  expect fold("from krita import * \\\n# Wall\n" + undos).ends_with(range_import + undo_loop)
+}
