@@ -167,8 +167,20 @@ def check_counters():
     assert not missed, f"{len(missed)} of {len(statements)} numbers didn't become counters, as in {missed[::50]}"
 
 
+def check_neighbors():
+    """Puts each statement, ended in each way, right above a run that begins with a comment or a call."""
+    rng, rounds = random.Random(0), [f"# c\n{WITNESS}\n" * 9, f"{WITNESS}\n# c\n" * 9]
+    lines = [random_rounds(rng, form, 1)[0] + end for form in STATEMENTS for end in ["", ";", " \\", "; \\"]]
+    pieces = list(filter(is_python, (f"{line}\n{run}pass\n" for line in lines for run in rounds)))
+    Path("recording.py").write_bytes("".join(pieces).encode())
+    result = subprocess.run([os.environ["PROGRAM"], "recording.py"], capture_output=True)
+    assert (result.returncode, result.stderr) == (0, b""), result.stderr
+    assert result.stdout.count(WITNESS.encode()) <= 2 * len(pieces), "a run below some statement wasn't folded"
+
+
 def main(count=100):
     check_counters()
+    check_neighbors()
     for seed in range(count):
         recording = random_recording(random.Random(seed))
         assert is_python(recording), f"seed {seed}: this test drew something that isn't Python"
