@@ -338,7 +338,8 @@ class Source:
         while row < len(self.rows):
             statements, max_depth = movable.get(row, ([], MAX_BLOCKS))
             last_row = statements[-1].end_lineno - 1 if statements else row
-            if statements or (self.is_plain_comment(row) and row not in in_strings):
+            is_comment = self.is_plain_comment(row) and row not in in_strings
+            if statements or (is_comment and not self.is_continued(row - 1, string_ends)):
                 if current is None or current.indent != self.indent(row):
                     current = Section(self.indent(row), [], max_depth)
                     sections.append(current)
