@@ -1,7 +1,11 @@
 # Notes
 
 ## Open questions about the spec
-None.
+- What if an `import *` brings its own `__import__`? Loops that keep the `__import__('builtins')` spelling
+  would call it, against rule 1. They keep it as asked, since a module has to list that name in `__all__`
+  on purpose, and importlib's works as Python's does. Loops below the new import line are safe from it.
+- Should gbk, shift_jis and their like always be refused? Plain ASCII means itself in them, so they
+  fold, unless the recording has a place where it doesn't (see below).
 
 ## Rules that must always hold
 1. The folded script makes exactly the calls that I recorded, with the same arguments, in the same
