@@ -1,15 +1,14 @@
 # Notes
 
 ## Open questions about the spec
-- What if an `import *` brings its own `__import__`? Loops that keep the `__import__('builtins')` spelling
-  would call it, against rule 1. They keep it as asked, since a module has to list that name in `__all__`
-  on purpose, and importlib's works as Python's does. Loops below the new import line are safe from it.
-- Should gbk, shift_jis and their like always be refused? Plain ASCII means itself in them, so they
-  fold, unless the recording has a place where it doesn't (see below).
+- Is `x1, y1 = f()` a plain assignment? With `--names` it's taken for one, as is `a1 = b1 = f()`.
+  `+=`, `:=` and an assignment with an annotation aren't.
+- Should a numbered variable merge if a lambda, a generator, an f-string or an annotation mentions it?
+  It keeps its name, though it's only in its own round. Those may read it after the round, or show its name.
 
 ## Rules that must always hold
 1. The folded script makes exactly the calls that I recorded, with the same arguments, in the same
-   order.
+   order, and every string is the same to the character.
 2. A value becomes a counter only if every step fits exactly.
 3. Folding never makes a run, or my script, longer.
 4. Where foldings compete for the same lines, I get the ones that save the most text, of those that
@@ -17,6 +16,9 @@
 5. Whatever isn't folded stays as I wrote it, and no loop takes over a name that I use. All that's
    ever added outside a loop is one `from builtins import` line.
 6. My recording is never run or overwritten.
+7. A variable that I mention outside its round is never renamed, and has its recorded value wherever
+   it's read.
+8. The script with `--names` is never longer than the script without it.
 
 ## Other rules
 - A recording has to be UTF-8, and is read as that. Its byte-order mark, `#!` line and coding line stay
@@ -27,11 +29,12 @@
 - Calls, assignments and `del` fold, in any block but a class's body. Any other statement ends a run, as does
   one with a string that spans lines. So a block doesn't fold, though its own lines do.
 - Rounds have to be written alike, apart from their values and the spaces around those. So numbered
-  names, such as `layer1`, don't fold, and nor do rounds whose comments differ. No comment is thrown away.
+  names, such as `layer1`, only fold with `--names`. Rounds whose comments differ never do, and no comment
+  is thrown away.
 - A value is a literal, or a tuple, list, set or dict of literals. A number inside a string, a lambda,
   a comprehension or an annotation isn't one. Nor is `-True`, a number whose sign is on another line,
   a literal that's used as an object (`'a'.upper()`) or one that touches a keyword (`1if`). Tables hold
-  none of my names, and may be any size.
+  none of my names, apart from constants under `--names`, and may be any size.
 - A counter takes at least three rounds. It's all ints or all floats, of up to 18 digits, and never
   -0.0. A float counter is written as a division, such as `(3 + i) / 10`, which doesn't drift.
 - A comment that's the same in every round moves into the loop. Blank lines inside a folded run are
@@ -54,3 +57,19 @@
 - Near Python's limits of 20 nested blocks and 99 indents, a run gets only as many loops as fit. A line
   that's over 100 brackets deep stays unfolded, and so does all of a recording whose syntax tree is
   within 100 levels of Python's 3,000.
+
+With `--names`:
+- A run of digits in a string is a number like any other, and its column is called `a`, `b` and so on.
+  Strings stay whole if no one width of padding gives them all, as with `"7"` and `"07"`. The digit of
+  `\8` or `\9` counts as an escape's, and a run of over 4,300 digits, which Python can't read, is just text.
+- A table of whole strings is used if the loop is then as short. Within one outermost loop, strings that
+  are written alike are judged together.
+- A constant is written on one line, and may follow a sign. It isn't one if the recording sets or deletes a
+  variable that's named as any of its parts, or an attribute of any object that's named as a part after a
+  dot, or as its only part. Parameters, `def`, `class`, `global`, and `setattr` or `delattr` with a plain
+  string count as setting.
+- A numbered variable ends in at least one digit, so `layer` doesn't merge with `layer2`. An attribute, a
+  keyword, a string or a comment with the same spelling doesn't mention it.
+- A merged variable's name is taken if I use it, if it's a keyword or a builtin, or if it went to an earlier
+  variable of that loop, or of one inside or around it. Loops side by side may use the same name. Counters and
+  tables' variables give way to it.
