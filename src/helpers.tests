@@ -3,7 +3,7 @@ import ./recording { Parser }
 import ./render { Style }
 
 pub fn lines_of(source: Str) -> List<Code> {
-  Parser.parse(source).sections[0].lines.map(code.from_line)
+  Parser.parse(source, false).sections[0].lines.map(code.from_line)
 }
 
 pub fn plain_style(taken_names: [Text] = []) -> Style {

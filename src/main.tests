@@ -60,3 +60,15 @@ test "a coding line that could hide calls is refused" with scenarios {
     expect read_file("out.py") is none
   })
 }
+
+test "--names may come before or after the recording" with scenarios {
+  with_tool(() => {
+    modes =
+      ["ADD", "SCREEN", "BURN"].map(mode => "document.active_layer.set_blend({mode})\n").join("")
+    write_file("modes.py", modes)
+    expect run_command("modes.py") == CommandResult { stdout: modes }
+    expect run_command(each("modes.py --names", "--names modes.py")) == CommandResult {
+      stdout: "for blend in [ADD, SCREEN, BURN]:\n    document.active_layer.set_blend(blend)\n",
+    }
+  })
+}

@@ -33,7 +33,7 @@ UNNAMED = Hole(None, False)
 TOO_DEEP = "it's nested too deeply for Python"
 
 
-def parse(source):
+def parse(source, with_names):
     if (coding := CODING_LINE.match(source)) and can_mislead(coding[1], source):
         raise MisleadingEncoding(coding[1])
 
@@ -51,8 +51,14 @@ def parse(source):
     can_fold = levels + ROOM_FOR_LOOPS <= MAX_LEVELS and not any(map(reaches_any_name, ast.walk(tree)))
     text = Source(source.encode())
     read, bound = names_in(tree)
+    sections = text.sections(tree) if can_fold else []
+    if with_names and sections:
+        for section, named in zip(sections, text.sections(ConstantMarker(tree).visit(tree)), strict=True):
+            if named.lines != section.lines:
+                section.named_lines.extend(named.lines)
+
     return Recording(
-        sections=text.sections(tree) if can_fold else [],
+        sections=sections,
         names=sorted({*read, *bound, *keyword.kwlist, *BUILTINS}),
         builtins_prefix=builtins_prefix(bound),
         import_at=None if LOOP_BUILTINS & (read | bound) else text.after_star_imports(tree),
@@ -125,17 +131,61 @@ def names_in(tree):
     """Returns the names that are read, and those that are given a meaning."""
     read, bound = set(), set()
     for node in ast.walk(tree):
-        match node:
-            case ast.Constant() | ast.Attribute() | ast.keyword():
-                pass  # Their strings aren't variables, so `size=size` is allowed.
-            case ast.Name(name, ast.Load()):
-                read.add(name)
-            case ast.Global() | ast.Nonlocal():
-                bound.update(node.names)
-            case _:
-                fields = (value for _, value in ast.iter_fields(node))
-                bound.update(value.partition(".")[0] for value in fields if isinstance(value, str))
+        if isinstance(node, ast.Name) and isinstance(node.ctx, ast.Load):
+            read.add(node.id)
+        bound.update(names_bound_by(node))
     return read, bound
+
+
+def names_bound_by(node):
+    match node:
+        case ast.Name(ctx=ast.Load()):
+            return []
+        case ast.Constant() | ast.Attribute() | ast.keyword():
+            return []  # Their strings aren't variables, so `size=size` is allowed.
+        case ast.Global() | ast.Nonlocal():
+            return node.names
+    return [value.partition(".")[0] for _, value in ast.iter_fields(node) if isinstance(value, str)]
+
+
+def parts_of(node):
+    """The words of a name or a dotted name, or None for any other node."""
+    attributes = []
+    while isinstance(node, ast.Attribute):
+        attributes.append(node.attr)
+        node = node.value
+    return [node.id, *reversed(attributes)] if isinstance(node, ast.Name) else None
+
+
+class NamedConstant(ast.Constant):
+    """Stands for a name such as `Blend.MULTIPLY`, which then counts as a literal. Its value is the last part."""
+
+
+class ConstantMarker(ast.NodeTransformer):
+    def __init__(self, tree):
+        self.variables, self.attributes = set(), set()  # Those that anything but an import sets or deletes.
+        for node in ast.walk(tree):
+            match node:
+                case ast.Attribute(attr=name, ctx=ast.Store() | ast.Del()):
+                    self.attributes.add(name)
+                case ast.Call(ast.Name("setattr" | "delattr"), [_, ast.Constant(name), *_]):
+                    self.attributes.add(name)
+                case ast.alias() | ast.ImportFrom():
+                    pass
+                case _:
+                    self.variables.update(names_bound_by(node))
+
+    def is_constant(self, parts):
+        # Any object may be the one that the name leads through, and a module's variables are attributes too.
+        return self.variables.isdisjoint(parts) and self.attributes.isdisjoint(parts[1:] or parts)
+
+    def visit_Name(self, node):
+        is_candidate = label_of(node).isupper() and node.lineno == node.end_lineno
+        if is_candidate and (parts := parts_of(node)) and self.is_constant(parts):
+            return ast.copy_location(NamedConstant(parts[-1]), node)
+        return self.generic_visit(node)
+
+    visit_Attribute = visit_Name
 
 
 def blocks_opened_by(node):
@@ -183,7 +233,7 @@ def logical_lines(block):
 
 def is_action(statement):
     if isinstance(statement, ast.Expr):
-        return not isinstance(statement.value, ast.Constant)  # That may be a docstring.
+        return type(statement.value) is not ast.Constant  # That may be a docstring.
     return isinstance(statement, ast.Assign | ast.AugAssign | ast.AnnAssign | ast.Delete)
 
 
@@ -255,6 +305,8 @@ def literals_inside(node):
     match node:
         case ast.Expr() | ast.Attribute() | ast.Await() | ast.Starred():
             yield from literals_inside(node.value)
+        case ast.UnaryOp(ast.USub() | ast.UAdd(), NamedConstant()):
+            yield node.operand, Hole(None, True)
         case ast.UnaryOp(ast.USub() | ast.UAdd()):
             yield from literals_inside(node.operand)
         case ast.Assign() | ast.AugAssign() | ast.AnnAssign() | ast.NamedExpr():
@@ -341,11 +393,11 @@ class Source:
             is_comment = self.is_plain_comment(row) and row not in in_strings
             if statements or (is_comment and not self.is_continued(row - 1, string_ends)):
                 if current is None or current.indent != self.indent(row):
-                    current = Section(self.indent(row), [], max_depth)
+                    current = Section(self.indent(row), [], [], max_depth)
                     sections.append(current)
                 current.lines.append(self.line(row, last_row, statements))
                 if max_depth < current.max_depth:  # It began with a comment.
-                    current = sections[-1] = Section(current.indent, current.lines, max_depth)
+                    current = sections[-1] = Section(current.indent, current.lines, [], max_depth)
             elif self.rows[row].strip():
                 current = None
             row = last_row + 1

@@ -33,7 +33,8 @@ pub data Line {
 pub data Section {
   indent: Text,
   lines: List<Line>,
-  max_depth: Size,  // How many loops Python lets nest here.
+  named_lines: List<Line>,  // The same lines as --names sees them, if it was given and sees more.
+  max_depth: Size,          // How many loops Python lets nest here.
 }
 
 pub data Recording {
@@ -51,6 +52,6 @@ pub data InvalidPython { line_number: Int?, message: Text }
 pub data MisleadingEncoding { name: Text }
 
 pub port Parser {
-  parse(source: Str) readonly -> Recording
+  parse(source: Str, with_names: Bool) readonly -> Recording
     fails InvalidPython | MisleadingEncoding | glue.LibraryError
 }

@@ -1,11 +1,11 @@
 // Each section's lines, with a ? for each hole.
 fn outline(source: Str) -> List<Text> {
-  Parser.parse(source).sections.map(section => {
+  Parser.parse(source, false).sections.map(section => {
     section.lines.map(line => line.template.pieces.join("?")).join(" | ")
   })
 }
 
-fn first_line(source: Str) -> Line { Parser.parse(source).sections[0].lines[0] }
+fn first_line(source: Str) -> Line { Parser.parse(source, false).sections[0].lines[0] }
 
 fn number_of(literal: Str) -> Number? {
   :atom(_, number) = first_line("f({literal})").values[0] else return none
@@ -57,7 +57,7 @@ test "holes are named after what they set" {
 }
 
 test "variables are taken, while keywords and attributes are free" {
-  names = Parser.parse("import a.z\ndef b(c):\n  global d\n  e.size(color=1)").names
+  names = Parser.parse("import a.z\ndef b(c):\n  global d\n  e.size(color=1)", false).names
   expect names.has(each("a", "b", "c", "d", "e", "for", "range"))
   expect not names.has("size") and not names.has("color")
 }
@@ -68,7 +68,7 @@ test "offsets count bytes, including a byte-order mark" {
 }
 
 test "invalid Python is refused" {
-  expect Parser.parse("f()\ng(") fails InvalidPython { line_number: some(2), .. }
+  expect Parser.parse("f()\ng(", false) fails InvalidPython { line_number: some(2), .. }
 }
 
 test "a variable called dir, or a method called eval, doesn't stop the folding" {

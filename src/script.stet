@@ -1,5 +1,6 @@
 // Turns a recording into a folded script, by replacing runs of its text with loops.
 import ./code { Code }
+import ./parts { Part }
 import ./recording { Parser, Recording, Section }
 import ./render { Style }
 import ./search
@@ -8,8 +9,8 @@ import ./unroller { Unroller }
 // Only a bug in this program can cause this.
 pub data UnrollsDifferently {}
 
-pub fn fold(source: Str) -> Text {
-  claim if succeeds { Unroller.compare(result, source) returned :same }
+pub fn fold(source: Str, with_names: Bool = false) -> Text {
+  claim if succeeds { Unroller.compare(result, source, with_names) returned :same }
 
   // The script is shorter than the recording, or else is the recording.
   claim if succeeds { result.size < source.size or result == source }
@@ -17,24 +18,77 @@ pub fn fold(source: Str) -> Text {
   // It's the recording with some runs replaced, each by shorter text, and maybe one import added.
   // Every other byte is kept.
   claim if succeeds {
-    any Parser.parse(_) returned parsed {
+    any Parser.parse(_, _) returned parsed {
       any changes: [Replacement] {
         result.bytes == spliced(source.bytes, changes) and are_allowed(changes, parsed)
       }
     }
   }
 
+  // With --names, the script is shorter than the one without it, or else is that one.
+  claim if succeeds {
+    any Parser.parse(_, _) returned parsed {
+      plain = script_of(source, parsed, plain_foldings(parsed))
+      result == plain or (with_names and result.size < plain.size)
+    }
+  }
+
   // Only the parser and the final check can refuse a recording.
   claim if Parser.parse returned _ and Unroller.compare returned :same { succeeds }
-  claim Parser.parse(source) called
-  claim after Parser.parse(_) returned _ { Unroller.compare called }
+  claim Parser.parse(source, with_names) called
+  claim after Parser.parse(_, _) returned _ { Unroller.compare called }
 
-  var folded = splice(source, changes_to(Parser.parse(source)))
+  parsed = Parser.parse(source, with_names)
+  plain = plain_foldings(parsed)
+  var folded = script_of(source, parsed, plain)
+  if with_names {
+    // Shorter loops may need a longer import.
+    named = script_of(source, parsed, named_foldings(parsed, plain))
+    if named.size < folded.size { folded = named }
+  }
+
+  if Unroller.compare(folded, source, with_names) is not :same { fail UnrollsDifferently {} }
+  folded
+}
+
+// What one section is folded into.
+data Folded { parts: List<Part>, style: Style }
+
+fn plain_foldings(parsed: Recording) -> List<Folded> {
+  taken_names = Frozen.of(Set.of(parsed.names))
+  parsed.sections.map(section => {
+    is_below_import = parsed.import_at is some(at) and section.lines[0].start >= at
+    style = Style {
+      indent: section.indent,
+      line_break: parsed.line_break,
+      taken_names,
+      builtins_prefix: if is_below_import { "" } else { parsed.builtins_prefix },
+      max_depth: section.max_depth,
+    }
+
+    Folded { parts: search.fold(section.lines.map(code.from_line), style), style }
+  })
+}
+
+// The search is a heuristic, and could miss a plain loop once more lines look alike.
+fn named_foldings(parsed: Recording, plain: [Folded]) -> List<Folded> {
+  List.filled_by(plain.size, at => {
+    (lines, known) = (parsed.sections[at].named_lines, plain[at])
+    if lines.is_empty() { return known }
+    Folded { ..known, parts: search.fold(lines.map(code.from_line), known.style, known.parts) }
+  })
+}
+
+fn script_of(source: Str, parsed: Recording, foldings: [Folded]) -> Text {
+  claim result.size < source.size or result == source
+  claim any changes: [Replacement] {
+    result.bytes == spliced(source.bytes, changes) and are_allowed(changes, parsed)
+  }
+
+  folded = splice(source, changes_to(parsed, foldings))
 
   // The import may cost more than the loops save.
-  if folded.size >= source.size { folded = splice(source, []) }
-  if Unroller.compare(folded, source) is not :same { fail UnrollsDifferently {} }
-  folded
+  if folded.size < source.size { folded } else { splice(source, []) }
 }
 
 // New text for the bytes `start..end`.
@@ -87,10 +141,10 @@ spec fn spliced(source: [u8], replacements: [Replacement]) -> [u8] {
 }
 
 // The loops, and the import that those below it need, in order.
-fn changes_to(parsed: Recording) -> List<Replacement> {
+fn changes_to(parsed: Recording, foldings: [Folded]) -> List<Replacement> {
   claim are_allowed(result, parsed)
 
-  loops = loops_in(parsed)
+  loops = loops_in(parsed, foldings)
   var changes = loops.map(each => each.replacement)
   at = parsed.import_at else return changes
   first_below = changes.find_where(each => each.start >= at) else return changes
@@ -111,38 +165,26 @@ fn any_calls(loops: [Loop], builtin: Str) -> Bool {
   loops.any(each => render.calls(each.code, builtin))
 }
 
-fn loops_in(parsed: Recording) -> List<Loop> {
+fn loops_in(parsed: Recording, foldings: [Folded]) -> List<Loop> {
   claim every each in result { is_loop(each.replacement, parsed) }
 
-  taken_names = Frozen.of(Set.of(parsed.names))
   var loops = List<Loop>()
-  for section in parsed.sections {
-    is_below_import = parsed.import_at is some(at) and section.lines[0].start >= at
-    style = Style {
-      indent: section.indent,
-      line_break: parsed.line_break,
-      taken_names,
-      builtins_prefix: if is_below_import { "" } else { parsed.builtins_prefix },
-      max_depth: section.max_depth,
-    }
-
-    loops.append(loops_in_section(section, style))
-  }
+  for at, section in parsed.sections { loops.append(loops_in_section(section, foldings[at])) }
 
   // The search takes all line breaks to be one size, which a file with LF and CR LF doesn't have.
   loops.retain(each => each.replacement.text.size < each.replacement.end - each.replacement.start)
   loops
 }
 
-fn loops_in_section(section: Section, style: Style) -> List<Loop> {
+fn loops_in_section(section: Section, folded: Folded) -> List<Loop> {
   claim every each in result { is_within(each.replacement, section) }
 
   var loops = List<Loop>(), done = 0
-  for part in search.fold(section.lines.map(code.from_line), style) {
+  for part in folded.parts {
     start = section.lines[done].start
     done += part.line_count
     if part.line_count > 1 {
-      (end, text) = (section.lines[done - 1].end, style.text_of(part.code))
+      (end, text) = (section.lines[done - 1].end, folded.style.text_of(part.code))
       loops.push(Loop { replacement: Replacement { start, end, text }, code: part.code })
     }
   }

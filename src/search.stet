@@ -24,7 +24,8 @@ const steady_weight = 4
 // Refining takes time, and seldom saves a folding that's over this many times as long as another.
 const max_rival_ratio = 2
 
-pub fn fold(lines: [Code], style: Style) -> List<Part> {
+// `known` is another folding of the same text, whose loops compete too, and win a tie.
+pub fn fold(lines: [Code], style: Style, known: [Part] = []) -> List<Part> {
   claim every part in result { parts.inner_loops_pay(part, style) }
 
   unfolded = lines.map(line => Part.of_line(line, style))
@@ -44,7 +45,7 @@ pub fn fold(lines: [Code], style: Style) -> List<Part> {
   var seen = Set<(Size, Size, Int)>()
   foldings.retain(each => seen.add((each.start, each.end, each.part.size)))
   for edit each in foldings { each.part = bodies.refined(each.part, style) }
-  with_best(unfolded, foldings).map(part => part.trimmed(style))
+  with_best(unfolded, foldings_in(known) + foldings).map(part => part.trimmed(style))
 }
 
 fn fold_lines(lines: [Code], style: Style, lookahead: Size) -> List<Part> {

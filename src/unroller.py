@@ -43,7 +43,7 @@ class UnsafeLoop(Exception):
     """Running a loop might not do the same as writing its values in place of its variables."""
 
 
-def compare(script, recording):
+def compare(script, recording, with_names):
     try:
         folded = ast.parse(script.removeprefix(BYTE_ORDER_MARK))
     except SyntaxError:
@@ -57,7 +57,7 @@ def compare(script, recording):
         return Verdict.calls_differ
 
     recorded = ast.parse(recording.removeprefix(BYTE_ORDER_MARK))
-    unroller = Unroller(recorded)
+    unroller = Unroller(recorded, with_names)
     if new_import := unroller.accept_import(folded):
         script = without_line(script, new_import, recording)
         if script is None:
@@ -114,6 +114,22 @@ def name_defined_by(node):
     return getattr(node, "name", None)
 
 
+def names_changed_in(tree):
+    """Returns the variables and the attributes that anything but an import sets or deletes."""
+    variables, attributes = set(), set()
+    for node in ast.walk(tree):
+        match node:
+            case ast.Attribute(_, name, ast.Store() | ast.Del()):
+                attributes.add(name)
+            case ast.Call(ast.Name("setattr" | "delattr"), [_, ast.Constant(name), *_]):
+                attributes.add(name)
+            case ast.Name(name, ast.Del()):
+                variables.add(name)
+            case _ if not isinstance(node, ast.alias):
+                variables.add(name_defined_by(node))
+    return variables, attributes
+
+
 def sees_every_variable(node):
     match node:
         case ast.Name("eval" | "exec" | "globals" | "locals") | ast.Call(ast.Name("vars" | "dir"), []):
@@ -133,7 +149,9 @@ def are_identical(a, b):
 class Unroller:
     """Turns syntax into plain data. A number is itself, and any other node is a tuple of its type and fields."""
 
-    def __init__(self, recorded):
+    def __init__(self, recorded, with_names):
+        self.with_names = with_names
+        self.changed_variables, self.changed_attributes = names_changed_in(recorded) if with_names else ((), ())
         self.recorded_names, self.redefined = set(), set()
         for node in ast.walk(recorded):
             self.redefined.add(name_defined_by(node))
@@ -216,10 +234,27 @@ class Unroller:
                 return [(ast.Tuple, [at, row]) for at, row in enumerate(self.rows(table, values))]
         table = self.data(source, values, is_table=True)
         rows = items_of(table)
-        if not is_literal(table) or id(table) in self.handed_out:
+        if not self.is_literal(table) or id(table) in self.handed_out:
             raise UnsafeLoop
         self.tables[id(table)] = table
         return rows
+
+    def is_literal(self, data):
+        if (contents := contents_of(data)) is not None:
+            return all(map(self.is_literal, contents))
+        return is_number(data) or (isinstance(data, tuple) and data[0] is ast.Constant) or self.is_constant(data)
+
+    def is_constant(self, data):
+        """Whether this is a name that --names allows to be read early."""
+        words = words_of(data)
+        return (
+            self.with_names
+            and bool(words)
+            and words[-1].isupper()
+            and words[0] in self.recorded_names
+            and self.changed_variables.isdisjoint(words)
+            and self.changed_attributes.isdisjoint([*words[1:], words[-1]])
+        )
 
     def hand_out(self, value):
         """Notes that a statement gets a variable's value, and may change any list, set or dict in it."""
@@ -284,10 +319,13 @@ def contents_of(data):
             return keys + items
 
 
-def is_literal(data):
-    if (contents := contents_of(data)) is not None:
-        return all(map(is_literal, contents))
-    return is_number(data) or (isinstance(data, tuple) and data[0] is ast.Constant)
+def words_of(data):
+    """The parts of a name or a dotted name, or None for anything else."""
+    match data:
+        case (ast.Name, word, _):
+            return [word]
+        case (ast.Attribute, owner, word, _) if words := words_of(owner):
+            return [*words, word]
 
 
 def items_of(data):

@@ -8,6 +8,7 @@ pub type Verdict =
   | text_differs  // It would, but its comments or its unfolded lines aren't as recorded.
 
 pub port Unroller {
-  // Unrolls the script's new loops, and compares the result with the recording.
-  compare(script: Str, recording: Str) readonly -> Verdict fails glue.LibraryError
+  // Unrolls the script's new loops, and compares the result with the recording. The loops may only
+  // do what --names allows if it was given.
+  compare(script: Str, recording: Str, with_names: Bool) readonly -> Verdict fails glue.LibraryError
 }

@@ -1,5 +1,5 @@
 fn unrolls(script: Str, recording: Str) -> Bool {
-  Unroller.compare(script, recording) is not :calls_differ
+  Unroller.compare(script, recording, false) is not :calls_differ
 }
 
 test "counters, tables and inner loops are unrolled" {
@@ -51,7 +51,7 @@ test "a loop over the recording's own range is refused" {
 fn compare_lines(script: Str, recording: Str) -> Verdict? {
   looped = script.replace("LOOP", "for i in range(2):\n f(i)").replace("|", "\n")
   recorded = recording.replace("LOOP", "f(0)\nf(1)").replace("|", "\n")
-  Unroller.compare(looped, recorded) catch glue.LibraryError { .. } { return none }
+  Unroller.compare(looped, recorded, false) catch glue.LibraryError { .. } { return none }
 }
 
 test "a new import makes range safe for the loops below it" {
@@ -168,20 +168,22 @@ test "an unfolded line has to stay as it was written" {
 
   folded = "for i in range(2):\n  f(i)\n"
   recording = around + "f(0)\nf(1)\n" + around
-  expect Unroller.compare(around + folded + around, recording) == :same
-  expect Unroller.compare(around.replace(from, to) + folded + around, recording) == :text_differs
-  expect Unroller.compare(around + folded + around.replace(from, to), recording) == :text_differs
+  expect Unroller.compare(around + folded + around, recording, false) == :same
+  expect Unroller.compare(around.replace(from, to) + folded + around, recording, false)
+    == :text_differs
+  expect Unroller.compare(around + folded + around.replace(from, to), recording, false)
+    == :text_differs
 }
 
 test "so do a byte-order mark, a blank line before a run and the line break after it" {
   recording = each("\u{feff}f(0)\nf(1)", "\nf(0)\nf(1)", "f(0)\nf(1)\n")
-  expect Unroller.compare("for i in range(2):\n  f(i)", recording) == :text_differs
+  expect Unroller.compare("for i in range(2):\n  f(i)", recording, false) == :text_differs
 }
 
 test "a comment in a run can't be lost, added, changed or moved" {
   script = "for i in range(2):\n  # Dab\n  f(i, '#')  # soft\n  # Done\n"
   second = "# Dab\nf(1, '#')  # soft\n# Done\n"
-  expect Unroller.compare(script, "# Dab\n\nf(0, '#')  # soft\n# Done\n\n" + second) == :same
+  expect Unroller.compare(script, "# Dab\n\nf(0, '#')  # soft\n# Done\n\n" + second, false) == :same
 
   first = each(
     "f(0, '#')  # soft\n# Done\n",
@@ -193,27 +195,49 @@ test "a comment in a run can't be lost, added, changed or moved" {
     "# Done\nf(0, '#')  # soft\n# Dab\n",
     "# Dab\n# Done\nf(0, '#')  # soft\n",
   )
-  expect Unroller.compare(script, first + second) == :text_differs
+  expect Unroller.compare(script, first + second, false) == :text_differs
 }
 
 test "a comment belongs to the loop that repeats it" {
   inner = "for count in [2, 3]:\n  for _ in range(count):\n    f()\n"
-  expect Unroller.compare(inner + "    # c\n", "f()\n# c\n".repeat(5)) == :same
-  expect Unroller.compare(inner + "  # c\n", "f()\nf()\n# c\nf()\nf()\nf()\n# c\n") == :same
-  expect Unroller.compare(inner + "  # c\n", "f()\n".repeat(5) + "  # c\n") == :same
-  expect Unroller.compare(inner + "  # c\n", "f()\n# c\n".repeat(5)) == :text_differs
+  expect Unroller.compare(inner + "    # c\n", "f()\n# c\n".repeat(5), false) == :same
+  expect Unroller.compare(inner + "  # c\n", "f()\nf()\n# c\nf()\nf()\nf()\n# c\n", false) == :same
+  expect Unroller.compare(inner + "  # c\n", "f()\n".repeat(5) + "  # c\n", false) == :same
+  expect Unroller.compare(inner + "  # c\n", "f()\n# c\n".repeat(5), false) == :text_differs
 }
 
 test "a comment inside a value has to go into the table with it" {
   recording = "f([1,  # x\n])\nf([])\n"
-  expect Unroller.compare("for a in [[1,  # x\n], []]:\n  f(a)\n", recording) == :same
-  expect Unroller.compare("for a in [[1], []]:\n  f(a)\n", recording) == :text_differs
+  expect Unroller.compare("for a in [[1,  # x\n], []]:\n  f(a)\n", recording, false) == :same
+  expect Unroller.compare("for a in [[1], []]:\n  f(a)\n", recording, false) == :text_differs
 }
 
 test "a script has to ask for the recording's interpreter and encoding" {
   (top, comment) = each(("", "#!python"), ("", "# coding: latin-1"), ("\n", "# vim: coding=mbcs"))
   script = "{top}for _ in range(2):\n  {comment}\n  f()\n"
   recording = top + "{comment}\nf()\n".repeat(2)
-  expect Unroller.compare(script, recording) == :calls_differ
-  expect Unroller.compare("g()\n" + script, "g()\n" + recording) == :same
+  expect Unroller.compare(script, recording, false) == :calls_differ
+  expect Unroller.compare("g()\n" + script, "g()\n" + recording, false) == :same
+}
+
+fn unrolls_with_names(script: Str, recording: Str) -> Bool {
+  Unroller.compare(script, recording, true) is not :calls_differ
+}
+
+test "a table may hold named constants, but only with --names" {
+  script = "from m import Blend, X\nfor a in [Blend.ADD, (X, 1)]: f(a)"
+  recording = "from m import Blend, X\nf(Blend.ADD); f((X, 1))"
+  expect unrolls_with_names(script, recording) and not unrolls(script, recording)
+  expect not unrolls_with_names(script.replace("Blend.ADD", "Blend.SUB"), recording)
+}
+
+test "even then it holds no other name, nor one that the recording changes" {
+  value = each("x", "Blend.Add", "Blend.ADD.name", "g().ADD", "X[0]")
+  expect not unrolls_with_names("for a in [1, {value}]: f(a)", "f(1); f({value})")
+  change =
+    each("Blend = g()", "del Blend", "b.ADD += 1", "setattr(b, 'ADD', 1)", "def m(Blend): pass")
+  expect not unrolls_with_names(
+    "for a in [1, Blend.ADD]: f(a)\n{change}",
+    "f(1); f(Blend.ADD)\n{change}",
+  )
 }
