@@ -1,6 +1,7 @@
 // One tree for recorded lines and new loops alike. A loop's count and table are just more values,
 // so loops fold into outer loops in the same way that lines do.
-import ./recording { Line, Literal, Number, Template, Units }
+import ./padding { Padding }
+import ./recording { Line, Literal, Number, Template, Units, Wording }
 
 pub type Code = Frozen<Node>
 
@@ -15,6 +16,7 @@ pub type Node {
 // A counter or a cell belongs to the loop that's `outward` loops beyond the nearest one.
 pub type Form =
   | atom(text: Text, number: Number?)
+  | numbered_text(wording: Frozen<Wording>, paddings: List<Padding>)  // Its children are numbers.
   | container(pattern: Frozen<Pattern>, is_mutable: Bool)
   | statement(Frozen<Pattern>)
   | comment(Text)
@@ -31,13 +33,13 @@ pub data Pattern { template: Template, key: Text }
 pub data Variables { has_counter: Bool, columns: List<Text?> }
 
 pub fn node(take form: Form, take children: List<Code> = []) -> Code {
-  is_literal = form is :atom(_, _) | :container(_, _) | :rows | :row
+  is_literal = form is :atom(_, _) | :numbered_text(_, _) | :container(_, _) | :rows | :row
     and children.all(child => child.is_literal)
   is_mutable = form is :container(_, true) or children.any(child => child.is_mutable)
-  width = if form is :atom(text, _) {
-    text.size + ", ".size
-  } else {
-    children.sum(child => child.width)
+  width = match form {
+    :atom(text, _) => text.size + ", ".size
+    :numbered_text(wording, _) => wording.recorded.size + ", ".size
+    else => children.sum(child => child.width)
   }
 
   Frozen.of(Node { form, children, is_literal, is_mutable, width })
@@ -53,11 +55,22 @@ pub fn from_line(line: Line) -> Code {
 fn from_literal(literal: Literal) -> Code {
   match literal {
     :atom(text, number) => node(:atom(text, number))
+    :numbered_text(wording, digit_runs) => {
+      paddings = digit_runs.map(digits => Padding.of(without_zeros(digits).size, digits.size))
+      node(:numbered_text(Frozen.of(wording), paddings), digit_runs.map(from_digits))
+    }
     :container(template, items, is_mutable) => {
       node(:container(pattern_of(template), is_mutable), items.map(from_literal))
     }
   }
 }
+
+fn from_digits(digits: Str) -> Code {
+  if digits.to_int() is some(value) and Units.of(value) is some(units) { return integer(units) }
+  node(:atom(without_zeros(digits), none))
+}
+
+fn without_zeros(digits: Str) -> Str { digits[min(digits.skip(0, "0"), digits.size - 1)..] }
 
 fn pattern_of(template: Template) -> Frozen<Pattern> {
   // Python's source never has a zero byte.
@@ -68,16 +81,46 @@ pub fn Node.number(self) -> Number? {
   if @form is :atom(_, number) { number } else { none }
 }
 
+// How a literal was recorded, unless it's a container.
+pub fn Node.spelling(self) -> Str? {
+  match @form {
+    :atom(text, _) => text
+    :numbered_text(wording, _) if @is_literal => wording.recorded
+    else => none
+  }
+}
+
+// The form that can stand for all of the column, if its items differ only in their children.
+pub fn shared_form(column: [Code]) -> Form? {
+  if not column.all(item => same_form(item, column[0])) { return none }
+  :numbered_text(wording, first) = column[0].form else return column[0].form
+  var shared = copy first
+  for item in column {
+    :numbered_text(_, paddings) = item.form else return none
+    for at, edit each in shared { each = try each.shared_with(paddings[at]) }
+  }
+
+  :numbered_text(wording, shared)
+}
+
 // Whether the two differ only in their children's contents.
 pub fn same_form(a: Code, b: Code) -> Bool {
   a.children.size == b.children.size and match a.form {
     :statement(pattern) => b.form is :statement(other) and pattern.key == other.key
     :container(pattern, _) => b.form is :container(other, _) and pattern.key == other.key
+    :numbered_text(wording, paddings) => b.form is :numbered_text(other, others)
+      and wording.pieces == other.pieces
+      and every at, each in paddings { each.shared_with(others[at]) is not none }
     else => a.form == b.form
   }
 }
 
-pub fn same(a: Code, b: Code) -> Bool { same_form(a, b) and all_same(a.children, b.children) }
+pub fn same(a: Code, b: Code) -> Bool {
+  same_form(a, b) and all_same(a.children, b.children) and match a.form {
+    :numbered_text(_, paddings) => b.form is :numbered_text(_, others) and paddings == others
+    else => true
+  }
+}
 
 pub fn all_same(a: [Code], b: [Code]) -> Bool {
   a.size == b.size and every at in 0..a.size { same(a[at], b[at]) }
@@ -90,6 +133,7 @@ pub fn shape_of(item: Code) -> Text {
   label = match item.form {
     :statement(pattern) | :container(pattern, _) => pattern.key
     :atom(text, _) | :comment(text) => text
+    :numbered_text(wording, _) => wording.pieces.join("\0")
     :counter(outward, _) => "counter {outward}"
     :cell(outward, column) => "cell {outward} {column}"
     :rows => "rows"

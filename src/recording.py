@@ -11,7 +11,7 @@ import warnings
 from decimal import Decimal
 from itertools import accumulate
 
-from stet import Hole, InvalidPython, Line, Literal, MisleadingEncoding, Number, Recording, Section, Template
+from stet import Hole, InvalidPython, Line, Literal, MisleadingEncoding, Number, Recording, Section, Template, Wording
 
 # A path such as "C:\Work" makes the parser warn, which is no concern of this tool.
 warnings.simplefilter("ignore")
@@ -26,6 +26,12 @@ STATEMENT_TAIL = re.compile(rb"\s*;?\s*(#.*)?")
 CODING_LINE = re.compile(  # This is PEP 263.
     r"\ufeff?(?:[ \t\f]*(?:#[^\r\n]*)?(?:\r\n|\r|\n))??[ \t\f]*#[^\r\n]*?coding[:=][ \t]*([-\w.]+)", re.ASCII
 )
+LONE_STRING = re.compile(r"""[rR]?('{3}|"{3}|'|")(?:\\.|(?!\1)[^\\])*\1""")
+COLOR = re.compile("#[0-9a-fA-F]+")
+# These find a string's digits and braces, and pass over any that are in an escape.
+RAW_TOKEN = re.compile("(?P<digits>[0-9]+)|(?P<brace>[{}])")
+TOKEN = re.compile(r"\\(?:N\{.*?\}|x..|u.{4}|U.{8}|[0-7]{1,3}|[^{}])|" + RAW_TOKEN.pattern)
+MAX_DIGITS = 4300  # Python reads no longer int.
 LOOP_BUILTINS = {"range", "enumerate"}
 # Python adds the last few as it starts, though not in this sandbox.
 BUILTINS = {*dir(builtins), "copyright", "credits", "exit", "help", "license", "quit"}
@@ -53,7 +59,8 @@ def parse(source, with_names):
     read, bound = names_in(tree)
     sections = text.sections(tree) if can_fold else []
     if with_names and sections:
-        for section, named in zip(sections, text.sections(ConstantMarker(tree).visit(tree)), strict=True):
+        named_sections = NamedSource(text.data).sections(ConstantMarker(tree).visit(tree))
+        for section, named in zip(sections, named_sections, strict=True):
             if named.lines != section.lines:
                 section.named_lines.extend(named.lines)
 
@@ -469,3 +476,28 @@ class Source:
         if items is None:
             return Literal.atom(self.text(start, end), number_of(node))
         return Literal.container(*self.cut_out(start, end, items), not isinstance(node, ast.Tuple))
+
+
+class NamedSource(Source):
+    """The recording as --names sees it."""
+
+    def literal(self, node):
+        if type(node) is ast.Constant and isinstance(node.value, str) and not COLOR.fullmatch(node.value):
+            recorded = self.text(self.start(node), self.end(node))
+            pieces, digit_runs = cut_at_digits(recorded)
+            if digit_runs and LONE_STRING.fullmatch(recorded):
+                return Literal.numbered_text(Wording(recorded, pieces), digit_runs)
+        return super().literal(node)
+
+
+def cut_at_digits(string):
+    """Returns the pieces of an f-string, and the runs of digits that go between them."""
+    pieces, digit_runs, piece, done = [], [], "f", 0
+    for token in (RAW_TOKEN if string[0] in "rR" else TOKEN).finditer(string):
+        if token["brace"]:
+            piece, done = piece + string[done : token.end()] + token["brace"], token.end()
+        elif token["digits"] and len(token["digits"]) <= MAX_DIGITS:
+            pieces.append(piece + string[done : token.start()])
+            digit_runs.append(token["digits"])
+            piece, done = "", token.end()
+    return [*pieces, piece + string[done:]], digit_runs

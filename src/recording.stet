@@ -15,8 +15,12 @@ pub data Hole {
   is_operand: Bool,  // Whether arithmetic needs parentheses here.
 }
 
+// A string, and the pieces of an f-string that go around its runs of digits. The first has the `f`.
+pub data Wording { recorded: Text, pieces: List<Text> }
+
 pub type Literal =
   | atom(text: Text, number: Number?)
+  | numbered_text(wording: Wording, digit_runs: List<Text>)
   | container(template: Template, items: List<Literal>, is_mutable: Bool)
 
 // A comment, or a logical line of calls and assignments. `start` and `end` are byte offsets, which

@@ -1,5 +1,6 @@
 // Writes code as Python, and names the loops' variables.
 import ./code { Code, Variables }
+import ./padding { Padding }
 import ./recording { Template }
 
 const line_width = 88
@@ -58,6 +59,8 @@ type Writer {
 fn Writer.write(edit self, item: Code) {
   match item.form {
     :atom(text, _) | :comment(text) => @text.add(text)
+    :numbered_text(wording, _) if item.is_literal => @text.add(wording.recorded)
+    :numbered_text(wording, paddings) => @write_f_string(wording.pieces, paddings, item.children)
     :statement(pattern) | :container(pattern, _) => @write_template(pattern.template, item.children)
     :counter(outward, places) => {
       name = @scope(outward).counter else panic("a counter's loop has a counter")
@@ -95,6 +98,22 @@ fn Writer.write_template(edit self, template: Template, values: [Code]) {
 
     if at == values.size { break }
     if template.holes[at].is_operand { @write_operand(values[at]) } else { @write(values[at]) }
+  }
+}
+
+fn Writer.write_f_string(edit self, pieces: [Text], paddings: [Padding], numbers: [Code]) {
+  @text.add(pieces[0])
+  for at, number in numbers {
+    width = paddings[at].least
+    if number.spelling() is some(digits) {
+      @text.add(digits.pad_start(width, '0'))
+    } else {
+      @text.add("\{")
+      @write(number)
+      @text.add(if width > 0 { ":0{width}d}" } else { "}" })
+    }
+
+    @text.add(pieces[at + 1])
   }
 }
 

@@ -60,7 +60,7 @@ fn Header.merge(edit self, column: [Code], outward: Size, name: Text?) -> Code? 
 
   // An inner loop would pass one list to several calls, and any of them might change it.
   fits_table = column.all(item => item.is_literal and (outward == 0 or not item.is_mutable))
-  if fits_table and not (width_in_parts(column) is some(width) and width < width_in_table(column)) {
+  if fits_table and not goes_in_parts(column) {
     return code.node(:cell(outward, @add_column(column, name)))
   }
 
@@ -72,7 +72,7 @@ fn Header.merge(edit self, column: [Code], outward: Size, name: Text?) -> Code? 
 }
 
 fn Header.merge_parts(edit self, column: [Code], outward: Size) -> Code? {
-  if not has_matching_parts(column) { return none }
+  form = try code.shared_form(column)
   first = column[0]
   var children = List<Code>()
   for at in 0..first.children.size {
@@ -86,13 +86,12 @@ fn Header.merge_parts(edit self, column: [Code], outward: Size) -> Code? {
     )
   }
 
-  code.node(first.form, children)
+  code.node(form, children)
 }
 
 // Equal columns of atoms share a variable. Containers don't, since they may be changed.
 fn Header.add_column(edit self, column: [Code], name: Text?) -> Size {
-  atoms: List<Text> =
-    column.filter_map(item => if item.form is :atom(text, _) { text } else { none })
+  atoms: List<Text> = column.filter_map(item => item.spelling().map(text => copy text))
   next = @columns.size
   index = if atoms.size == column.size { @column_by_atoms.get_or_insert(atoms, next) } else { next }
   if index == next {
@@ -108,15 +107,13 @@ fn part_name(item: Code, at: Size) -> Text? {
     :statement(pattern) | :container(pattern, _) => pattern.template.holes[at].name
     :counter(_, _) => if at == 0 { "start" } else { "step" }
     :for_loop(variables) => if variables.columns.is_empty() { "count" } else { "rows" }
-    :atom(_, _) | :comment(_) | :cell(_, _) | :rows | :row => none
+    :atom(_, _) | :numbered_text(_, _) | :comment(_) | :cell(_, _) | :rows | :row => none
   }
 }
 
 pub fn is_constant(column: [Code]) -> Bool { column[1..].all(item => code.same(item, column[0])) }
 
-pub fn has_matching_parts(column: [Code]) -> Bool {
-  column.all(item => code.same_form(item, column[0]))
-}
+pub fn has_matching_parts(column: [Code]) -> Bool { code.shared_form(column) is not none }
 
 pub fn parts_at(column: [Code], at: Size) -> List<Code> { column.map(item => item.children[at]) }
 
@@ -125,12 +122,22 @@ fn counter_for(column: [Code]) -> Counter? {
   Counter.fit(column.filter_map(item => item.number()))
 }
 
+// Numbered text always does if it can, so that inner loops come out alike.
+fn goes_in_parts(column: [Code]) -> Bool {
+  width = width_in_parts(column) else return false
+  column[0].form is :numbered_text(_, _) or width < width_in_table(column)
+}
+
 fn width_in_table(column: [Code]) -> Int { name_width + column.sum(item => item.width) }
 
 // About how many bytes some literals take if each of their items is a column of its own.
 fn width_in_parts(column: [Code]) -> Int? {
   if not has_matching_parts(column) { return none }
   var total = 0
+  if column[0].form is :numbered_text(wording, _) {
+    total += wording.pieces.sum(piece => piece.size)
+  }
+
   for at in 0..column[0].children.size { total += least_width(parts_at(column, at)) }
   total
 }

@@ -325,3 +325,90 @@ test "the option can't lengthen the script by what its loops have to import" {
   expect named(dabs).contains("enumerate")
   expect named(star + undos + dabs) == star + range_import + undo_loop + dabs
 }
+
+test "numbers inside text become counters and columns" {
+  frames = rounds(
+    "doc.setCurrentTime(?0)\ndoc.exportImage(\"shot_010/frame_?1.png\", info)",
+    "8 0008|9 0009|10 0010|11 0011|12 0012|13 0013",
+  )
+  expect named(frames) == """
+    for i in range(6):
+        doc.setCurrentTime(8 + i)
+        doc.exportImage(f"shot_010/frame_\{8 + i:04d}.png", info)
+
+    """
+  expect named(rounds(`doc.export(r'C:\art\key{final}_?0.png')`, "003|017|042|108|111"))
+    == "for a in [3, 17, 42, 108, 111]:\n"
+      + `    doc.export(fr'C:\art\key{{final}}_{a:03d}.png')`
+      + "\n"
+}
+
+test "they count in nests too" {
+  tiles = List.filled_by(12, at => {
+    "canvas.save_tile(\"tile_{at / 4}_{at % 4}.png\", {256 * (at % 4)}, {256 * (at / 4)})\n"
+  })
+
+  expect named(tiles.join("")) == """
+    for i in range(3):
+        for j in range(4):
+            canvas.save_tile(f"tile_\{i}_\{j}.png", 256 * j, 256 * i)
+
+    """
+}
+
+test "an inner loop is padded if any of the outer rounds needs it" {
+  source =
+    List.filled_by(12, at => "export('frame_{(8 + at).zero_pad(2)}.png', {at / 4})\n").join("")
+  expect named(source).ends_with(`export(f'frame_{8 + 4 * i + j:02d}.png', i)` + "\n")
+}
+
+// The argument of the loop's one call, or none if there's no loop with an f-string.
+fn f_string_for(string: Str, rows: Str = "1|2|3|4") -> Text? {
+  call = try named(rounds("doc.export_image({string})", rows)).lines().last()
+  argument = call.trim_prefix("    doc.export_image(").trim_suffix(")")
+  if argument.starts_with("f") { argument } else { none }
+}
+
+test "zeros are only added where some round needs them, and the same for every round" {
+  expect f_string_for("'frame ?0'", "10|11|12") == `f'frame {10 + i}'`
+  expect f_string_for("'frame ?0'", "0|5|10") == `f'frame {5 * i}'`
+  expect f_string_for("'frame ?0'", "00|50|100") == `f'frame {50 * i:02d}'`
+  expect f_string_for("'frame ?0'", each("7|07|007", "08|9|10", "10|09|8")) is none
+}
+
+test "the rest of a string keeps its spelling" {
+  (recorded, written) = each(
+    (`"""a "b" {?0}"""`, `f"""a "b" {{{1 + i}}}"""`),
+    (`R"\N{?0}\x4?0"`, `fR"\N{{{1 + i}}}\x{41 + i}"`),
+    (`'at -?0.50'`, `f'at -{1 + i}.50'`),
+    (`'\x41?0\u0041\101?0'`, `f'\x41{1 + i}\u0041\101{1 + i}'`),
+    (`'\N{BRAILLE PATTERN DOTS-12}\\?0\{'`, `f'\N{BRAILLE PATTERN DOTS-12}\\{1 + i}\{{'`),
+    (`'#?0 of ٣'`, `f'#{1 + i} of ٣'`),
+  )
+  expect f_string_for(recorded) == written
+}
+
+test "colors, escapes and other kinds of string stay whole" {
+  string = each(
+    `'#a0b0c?0'`,
+    `'color \x4?0'`,
+    `'color \u004?0'`,
+    `'color \10?0'`,
+    `b'frame ?0'`,
+    `u'frame ?0'`,
+    `f'frame ?0'`,
+    `'frame ' '?0'`,
+    `'' "frame ?0"`,
+  )
+  expect f_string_for(string) is none
+}
+
+test "a number that's too long to count goes in a table, unless Python couldn't read it" {
+  expect f_string_for("'a long file name, {"9".repeat(30)}?0'") == `f'a long file name, {a}'`
+  expect f_string_for("'a long file name, {"9".repeat(4300)}?0'") is none
+}
+
+test "a number shares its column with the same one outside the string" {
+  expect named(rounds("doc.export(?0, 'frame_0?0.png')", "3|7|4"))
+    == "for a in [3, 7, 4]:\n    doc.export(a, f'frame_\{a:02d}.png')\n"
+}

@@ -134,5 +134,5 @@ fn Trend.move_from(self, round: Size) -> (Step?, List<Text>) {
 }
 
 fn atoms_in(value: Code) -> List<Text> {
-  if value.form is :atom(text, _) { [text] } else { value.children.flat_map(atoms_in) }
+  if value.spelling() is some(text) { [text] } else { value.children.flat_map(atoms_in) }
 }

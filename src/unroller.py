@@ -281,6 +281,8 @@ class Unroller:
                 return calculate(type(operation), self.data(left, values), self.data(right, values))
             case ast.UnaryOp(operation, operand):
                 return calculate(type(operation), self.data(operand, values))
+            case ast.JoinedStr(parts) if self.with_names and not variables_in(node).isdisjoint(values):
+                return (ast.Constant, "".join(self.text_of(part, values) for part in parts), None)
             case ast.AnnAssign(target, annotation, value, simple):
                 # An annotation may be kept as text, so a variable stays a name there.
                 return (ast.AnnAssign, self.data([target, value], values), self.data(annotation, {}), simple)
@@ -294,6 +296,22 @@ class Unroller:
                 self.is_in_class = was_in_class
                 return (kind, *fields)
         return node
+
+    def text_of(self, part, values):
+        """Works out a part of a new f-string, which may only show an int, with or without zeros before it."""
+        match part:
+            case ast.Constant(text):
+                return text
+            case ast.FormattedValue(value, -1, None):
+                layout = ""
+            case ast.FormattedValue(value, -1, ast.JoinedStr([ast.Constant(layout)])) if re.fullmatch("0[0-9]+d", layout):
+                pass
+            case _:
+                raise UnsafeLoop
+        number = self.data(value, values)
+        if type(number) is not int:
+            raise UnsafeLoop
+        return format(number, layout)
 
 
 def is_number(value):

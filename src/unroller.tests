@@ -241,3 +241,16 @@ test "even then it holds no other name, nor one that the recording changes" {
     "f(1); f(Blend.ADD)\n{change}",
   )
 }
+
+test "an f-string is worked out to the character, but only with --names" {
+  script = `for i in range(2): f(fr'\{{a}}{9 + i:02d}_{i}')`
+  recording = `f(r'\{a}09_0'); f(r'\{a}10_1')`
+  expect unrolls_with_names(script, recording) and not unrolls(script, recording)
+  (from, to) = each((":02d", ""), (":02d", ":2d"), (`{{a}}`, `{a}`), (`{i}`, `{i / 1}`), ("9", "8"))
+  expect not unrolls_with_names(script.replace(from, to), recording)
+}
+
+test "a recorded f-string stays one, and a lambda can't hold a new one" {
+  expect unrolls_with_names(`for i in range(1): f(i, f'{x}')`, `f(0, f'{x}')`)
+  expect not unrolls_with_names(`for i in range(1): f(lambda: f'{i}')`, `f(lambda: '0')`)
+}
