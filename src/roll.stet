@@ -122,7 +122,8 @@ fn counter_for(column: [Code]) -> Counter? {
   Counter.fit(column.filter_map(item => item.number()))
 }
 
-// Numbered text always does if it can, so that inner loops come out alike.
+// Numbered text always does if it can, so that inner loops come out alike. strings.stet then
+// measures whether that paid.
 fn goes_in_parts(column: [Code]) -> Bool {
   width = width_in_parts(column) else return false
   column[0].form is :numbered_text(_, _) or width < width_in_table(column)

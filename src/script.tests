@@ -412,3 +412,24 @@ test "a number shares its column with the same one outside the string" {
   expect named(rounds("doc.export(?0, 'frame_0?0.png')", "3|7|4"))
     == "for a in [3, 7, 4]:\n    doc.export(a, f'frame_\{a:02d}.png')\n"
 }
+
+const blend = "document.active_layer.set_blend(?0, ?1, ?2, opacity=0.5)"
+
+test "a table of whole strings is used if it's as short" {
+  call = rounds(blend, "a b 0")
+  expect named(rounds(blend, "X 'a1' 0|Y 'a7' 0"))
+    == "for a, b in [(X, 'a1'), (Y, 'a7')]:\n    {call}"
+  expect named(rounds(blend, "X '1' 0|Y '7' 0|Z '2' 0"))
+    == "for a, b in [(X, 1), (Y, 7), (Z, 2)]:\n    " + rounds(blend, `a f'{b}' 0`)
+  expect named(rounds(blend, "X '1' 0|Y '7' 0")) == "for a, b in [(X, '1'), (Y, '7')]:\n    {call}"
+}
+
+test "each string is judged by itself" {
+  expect named(rounds(blend, "X '1' 'Cloud1'|Y '7' 'Cloud5'"))
+    == "for a, b, c in [(X, '1', 1), (Y, '7', 5)]:\n    " + rounds(blend, `a b f'Cloud{c}'`)
+}
+
+test "a run folds with whole strings where an f-string would lengthen it" {
+  source = rounds("canvas.path(?0, '?1,?1,?1,?2,?2,?2', closed=True, z=1)", "X 1 2|Y 7 5")
+  expect named(source).starts_with("for a, b in [(X, '1,1,1,2,2,2'), (Y, '7,7,7,5,5,5')]:")
+}

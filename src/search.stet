@@ -8,6 +8,7 @@ import ./render { Style }
 import ./repeats
 import ./runs { Run }
 import ./split
+import ./strings
 import ./trends { Trend }
 
 // Each level multiplies the work. Deeper loops are still found, from the inside out.
@@ -44,7 +45,10 @@ pub fn fold(lines: [Code], style: Style, known: [Part] = []) -> List<Part> {
   // One loop is often found several times, and refining it once is enough.
   var seen = Set<(Size, Size, Int)>()
   foldings.retain(each => seen.add((each.start, each.end, each.part.size)))
-  for edit each in foldings { each.part = bodies.refined(each.part, style) }
+  for edit each in foldings {
+    each.part = strings.whole_where_as_short(bodies.refined(each.part, style), style)
+  }
+
   with_best(unfolded, foldings_in(known) + foldings).map(part => part.trimmed(style))
 }
 
@@ -182,6 +186,7 @@ fn Pass.folding_of(self, run: Run) -> Folding? {
     best = nested
   }
 
+  if best.size >= total_size(replaced) { best = try strings.all_whole(best, @style) }
   if best.size >= total_size(replaced) { return none }
   Folding { start: run.start, end: run.end(), part: best }
 }
