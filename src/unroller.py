@@ -68,6 +68,8 @@ def compare(script, recording, with_names):
     try:
         if not are_identical(unroller.unroll(folded, new_layout), unroller.unroll(recorded, old_layout)):
             return Verdict.calls_differ
+        if unroller.mentions and not are_safely_merged(unroller.mentions, names_in(folded)):
+            return Verdict.calls_differ
     except UnsafeLoop:
         return Verdict.calls_differ
     return Verdict.same if keeps_text(new_layout, old_layout) else Verdict.text_differs
@@ -114,6 +116,13 @@ def name_defined_by(node):
     return getattr(node, "name", None)
 
 
+def names_in(tree):
+    names = variables_in(tree)
+    for node in ast.walk(tree):
+        names.update(node.names if isinstance(node, ast.Global | ast.Nonlocal) else [name_defined_by(node)])
+    return names
+
+
 def names_changed_in(tree):
     """Returns the variables and the attributes that anything but an import sets or deletes."""
     variables, attributes = set(), set()
@@ -138,12 +147,68 @@ def sees_every_variable(node):
 
 
 def are_identical(a, b):
-    """Unlike ==, this tells 1 from 1.0 and True, and 0.0 from -0.0."""
+    """Unlike ==, this tells 1 from 1.0 and True, and 0.0 from -0.0. It notes what each Mention stands for."""
+    if isinstance(a, Mention):
+        return a.stand_for(b)
     if type(a) is not type(b):
         return False
     if isinstance(a, tuple | list):
         return len(a) == len(b) and all(map(are_identical, a, b))
     return a.hex() == b.hex() if isinstance(a, float) else a == b
+
+
+class Mention:
+    """One use of a merged variable, in one round. `rounds` has that of each loop around it, from the outermost."""
+
+    def __init__(self, node, statement, statement_number, rounds):
+        self.name, self.statement_number, self.rounds = node.id, statement_number, rounds
+        self.context = type(node.ctx)
+        self.is_assigned = isinstance(statement, ast.Assign) and node in targets_in(statement.targets)
+        self.recorded_name = None
+
+    def stand_for(self, recorded):
+        match recorded:
+            case (ast.Name, name, (self.context,)):
+                self.recorded_name = name
+                stem = name.rstrip("0123456789")
+                return stem != name and bool(re.fullmatch(f"{re.escape(stem)}(_[0-9]+)?", self.name))
+        return False
+
+
+def targets_in(nodes):
+    """Yields what an assignment sets, however it's unpacked."""
+    for node in nodes:
+        match node:
+            case ast.Tuple(items) | ast.List(items):
+                yield from targets_in(items)
+            case ast.Starred(item):
+                yield from targets_in([item])
+            case _:
+                yield node
+
+
+def are_safely_merged(mentions, script_names):
+    """Whether each renamed variable is set first, stays in its round, and has its new name to itself there."""
+    by_recorded_name = {}
+    for mention in mentions:
+        by_recorded_name.setdefault(mention.recorded_name, []).append(mention)
+
+    owners, busy_until = set(), {}
+    for recorded_name, uses in by_recorded_name.items():
+        first, last = uses[0], uses[-1]
+        own_round = tuple(round for round in first.rounds if round in last.rounds)
+        if (
+            recorded_name in script_names
+            or any(use.name != first.name for use in uses)
+            or not all(use.is_assigned for use in uses if use.statement_number == first.statement_number)
+            or not own_round
+            or (own_round, first.name) in owners
+            or first.statement_number <= busy_until.get(first.name, 0)
+        ):
+            return False
+        owners.add((own_round, first.name))
+        busy_until[first.name] = last.statement_number
+    return True
 
 
 class Unroller:
@@ -152,14 +217,7 @@ class Unroller:
     def __init__(self, recorded, with_names):
         self.with_names = with_names
         self.changed_variables, self.changed_attributes = names_changed_in(recorded) if with_names else ((), ())
-        self.recorded_names, self.redefined = set(), set()
-        for node in ast.walk(recorded):
-            self.redefined.add(name_defined_by(node))
-            if isinstance(node, ast.Name):
-                self.recorded_names.add(node.id)
-            elif isinstance(node, ast.Global | ast.Nonlocal):
-                self.recorded_names.update(node.names)
-        self.recorded_names |= self.redefined
+        self.recorded_names, self.redefined = names_in(recorded), set(map(name_defined_by, ast.walk(recorded)))
         if "*" in self.redefined:
             self.redefined |= {"range", "enumerate"}
         self.restored_from = {}  # The line from which a new import makes each of those Python's again.
@@ -168,6 +226,9 @@ class Unroller:
 
         # These are by id. They hold their values, so that no id is used again.
         self.tables, self.handed_out = {}, {}
+
+        self.merged_names = set()  # Those of the nest that's being unrolled.
+        self.mentions, self.statement, self.statement_count, self.rounds = [], None, 0, ()
 
     def accept_import(self, script):
         """Finds a new import of `range` or `enumerate` that no `import *` can undo, and notes what it restores."""
@@ -198,6 +259,7 @@ class Unroller:
         for node in nodes:
             if isinstance(node, ACTIONS):
                 self.layout.action_ends[node.lineno - 1] = node.end_lineno
+                self.statement, self.statement_count = node, self.statement_count + 1
             if self.is_new_loop(node):
                 unrolled += self.loop(node, values)
             else:
@@ -213,7 +275,15 @@ class Unroller:
             raise UnsafeLoop
         rows = self.rows(node.iter, values)
         self.layout.loops.setdefault(node.lineno - 1, Loop(node)).counts.append(len(rows))
-        return [line for row in rows for line in self.block(node.body, values | bind(node.target, row))]
+        unrolled, outer_rounds, outer_names = [], self.rounds, self.merged_names
+        if self.with_names and not outer_rounds:
+            counted = (variables_in(inner.target) for inner in ast.walk(node) if isinstance(inner, ast.For))
+            self.merged_names = variables_in(node).difference(self.recorded_names, BUILTINS, *counted)
+        for row in rows:
+            self.rounds = (*outer_rounds, object())
+            unrolled += self.block(node.body, values | bind(node.target, row))
+        self.rounds, self.merged_names = outer_rounds, outer_names
+        return unrolled
 
     def is_builtin(self, function, name):
         written = ast.unparse(function)
@@ -275,6 +345,9 @@ class Unroller:
                 if not is_table:
                     self.hand_out(values[name])
                 return values[name]
+            case ast.Name(name) if name in self.merged_names:
+                self.mentions.append(Mention(node, self.statement, self.statement_count, self.rounds))
+                return self.mentions[-1]
             case ast.Constant(value) if is_number(value):
                 return value
             case ast.BinOp(left, operation, right):
@@ -285,9 +358,12 @@ class Unroller:
                 return (ast.Constant, "".join(self.text_of(part, values) for part in parts), None)
             case ast.AnnAssign(target, annotation, value, simple):
                 # An annotation may be kept as text, so a variable stays a name there.
+                self.refuse_merged_names(annotation)
                 return (ast.AnnAssign, self.data([target, value], values), self.data(annotation, {}), simple)
             case ast.AST():
                 kind, was_in_class = type(node), self.is_in_class
+                if kind in (ast.Lambda, ast.GeneratorExp, ast.JoinedStr):
+                    self.refuse_merged_names(node)
                 if kind in CLOSURES:
                     values = {}  # A variable stays a name there, which nothing in the recording matches.
                 elif kind in DEFINITIONS:
@@ -296,6 +372,10 @@ class Unroller:
                 self.is_in_class = was_in_class
                 return (kind, *fields)
         return node
+
+    def refuse_merged_names(self, node):
+        if self.merged_names and not self.merged_names.isdisjoint(variables_in(node)):
+            raise UnsafeLoop
 
     def text_of(self, part, values):
         """Works out a part of a new f-string, which may only show an int, with or without zeros before it."""

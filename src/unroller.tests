@@ -254,3 +254,70 @@ test "a recorded f-string stays one, and a lambda can't hold a new one" {
   expect unrolls_with_names(`for i in range(1): f(i, f'{x}')`, `f(0, f'{x}')`)
   expect not unrolls_with_names(`for i in range(1): f(lambda: f'{i}')`, `f(lambda: '0')`)
 }
+
+test "numbered variables may be merged, but only with --names" {
+  (script, recording) = each(
+    ("for _ in range(2): x = f(); x.g()", "x1 = f(); x1.g(); x7 = f(); x7.g()"),
+    ("for _ in range(1): x, *x_2 = f(); x += x_2", "x1, *x2 = f(); x1 += x2"),
+    ("for _ in range(1): x = f(); g([y for y in x])", "x1 = f(); g([y for y in x1])"),
+    (
+      "for _ in range(1):\n x = f()\n for _2 in range(2): y = x.g()",
+      "x1 = f(); y1 = x1.g(); y2 = x1.g()",
+    ),
+  )
+  expect unrolls_with_names(script, recording) and not unrolls(script, recording)
+}
+
+test "a merged variable can't be mentioned outside its round" {
+  other = each("g(x2)", "x1 = 5", "del x2", "def m(): return x2", `g(f'{x1}')`, "global x1")
+  expect not unrolls_with_names(
+    "for _ in range(2): x = f()\n{other}",
+    "x1 = f(); x2 = f()\n{other}",
+  )
+  (script, recording) = each(
+    ("for _ in range(2): x = f()", "x1 = f(); x1 = f()"),
+    ("for _ in range(2): g(x); x = f()", "g(x0); x1 = f(); g(x1); x2 = f()"),
+    ("for _ in range(1): x = f()\nfor _ in range(1): g(x)", "x1 = f(); g(x1)"),
+    (
+      "for _ in range(1):\n x = f()\n for _2 in range(2): g(x); x = f()",
+      "x0 = f(); g(x0); x1 = f(); g(x1); x2 = f()",
+    ),
+    ("x = f()", "x1 = f()"),
+  )
+  expect not unrolls_with_names(script, recording)
+}
+
+test "it has to be assigned first, and can't be read late or by its spelling" {
+  round = each(
+    "g(?); ? = f()",
+    "? = f(?)",
+    "? += 1",
+    "?: int = 1",
+    "y = (? := 1)",
+    "? = f(); g(lambda: ?)",
+    "? = f(); g(? for y in ys)",
+    "? = f(); y: ? = 1",
+    `? = f(); g(f'{?}')`,
+  )
+  expect not unrolls_with_names(
+    "for _ in range(1): {round.replace("?", "x")}",
+    round.replace("?", "x1"),
+  )
+}
+
+test "its new name is its own, and comes from the old one" {
+  (script, recording) = each(
+    ("for _ in range(1): x = f(); x = f(); g(x)", "x1 = f(); x2 = f(); g(x1)"),
+    ("for _ in range(1): x = f(); x_2 = f(); g(x_2)", "x1 = f(); x2 = f(); g(x1)"),
+    (
+      "for _ in range(1):\n x = f()\n for _2 in range(1): x = f()\n g(x)",
+      "x1 = f(); x2 = f(); g(x1)",
+    ),
+    ("for _ in range(1): x = f()\ng(x)", "x1 = f(); g(x)"),
+    ("for _ in range(1): max = f()", "max1 = f()"),
+    ("for i in range(1): i = f()", "i1 = f()"),
+    ("for _ in range(1): y = f()", "x1 = f()"),
+    ("for _ in range(1): x_2 = f()", "x = f()"),
+  )
+  expect not unrolls_with_names(script, recording)
+}
