@@ -1,7 +1,7 @@
 // One tree for recorded lines and new loops alike. A loop's count and table are just more values,
 // so loops fold into outer loops in the same way that lines do.
 import ./padding { Padding }
-import ./recording { Line, Literal, Number, Template, Units, Wording }
+import ./recording { Line, Literal, Number, Span, Template, Units, Variable, Wording }
 
 pub type Code = Frozen<Node>
 
@@ -11,9 +11,11 @@ pub type Node {
   pub readonly is_literal: Bool,
   pub readonly is_mutable: Bool,  // Whether it holds a list, a set or a dict.
   pub readonly width: Int,        // About how many bytes its atoms would take in a table.
+  pub readonly span: Span,        // The text that a line or a loop stands for.
 }
 
-// A counter or a cell belongs to the loop that's `outward` loops beyond the nearest one.
+// A counter, a cell or a merged variable belongs to the loop that's `outward` loops beyond the
+// nearest one.
 pub type Form =
   | atom(text: Text, number: Number?)
   | numbered_text(wording: Frozen<Wording>, paddings: List<Padding>)  // Its children are numbers.
@@ -22,6 +24,8 @@ pub type Form =
   | comment(Text)
   | counter(outward: Size, places: Size)  // Its children are the start and the step.
   | cell(outward: Size, column: Size)
+  | variable(Frozen<Variable>)
+  | merged(outward: Size, index: Size)
   | rows  // A table. If it has one column, its children are plain values.
   | row
   | for_loop(Variables)  // Its children are the count or the rows, and then the body.
@@ -29,10 +33,11 @@ pub type Form =
 // `key` leaves out the spaces around values, which a recorder may add to line up its columns.
 pub data Pattern { template: Template, key: Text }
 
-// `columns` has a suggested name for each column of the loop's table.
-pub data Variables { has_counter: Bool, columns: List<Text?> }
+// `columns` has a suggested name for each column of the loop's table, and `stems` one for each
+// variable that it merges.
+pub data Variables { has_counter: Bool, columns: List<Text?>, stems: List<Text> = [] }
 
-pub fn node(take form: Form, take children: List<Code> = []) -> Code {
+pub fn node(take form: Form, take children: List<Code> = [], span: Span = Span {}) -> Code {
   is_literal = form is :atom(_, _) | :numbered_text(_, _) | :container(_, _) | :rows | :row
     and children.all(child => child.is_literal)
   is_mutable = form is :container(_, true) or children.any(child => child.is_mutable)
@@ -42,14 +47,19 @@ pub fn node(take form: Form, take children: List<Code> = []) -> Code {
     else => children.sum(child => child.width)
   }
 
-  Frozen.of(Node { form, children, is_literal, is_mutable, width })
+  Frozen.of(Node { form, children, is_literal, is_mutable, width, span })
 }
 
 pub fn integer(units: Units) -> Code { node(:atom("{units}", Number { units, places: 0 })) }
 
 pub fn from_line(line: Line) -> Code {
-  if line.is_comment { return node(:comment(line.template.pieces[0])) }
-  node(:statement(pattern_of(line.template)), line.values.map(from_literal))
+  span = Span { start: line.start, end: line.end }
+  if line.is_comment { return node(:comment(line.template.pieces[0]), [], span) }
+  node(:statement(pattern_of(line.template)), line.values.map(from_literal), span)
+}
+
+pub fn span_of(run: [Code]) -> Span {
+  Span { start: run[0].span.start, end: run[run.size - 1].span.end }
 }
 
 fn from_literal(literal: Literal) -> Code {
@@ -59,6 +69,7 @@ fn from_literal(literal: Literal) -> Code {
       paddings = digit_runs.map(digits => Padding.of(without_zeros(digits).size, digits.size))
       node(:numbered_text(Frozen.of(wording), paddings), digit_runs.map(from_digits))
     }
+    :variable(variable) => node(:variable(Frozen.of(variable)))
     :container(template, items, is_mutable) => {
       node(:container(pattern_of(template), is_mutable), items.map(from_literal))
     }
@@ -111,6 +122,7 @@ pub fn same_form(a: Code, b: Code) -> Bool {
     :numbered_text(wording, paddings) => b.form is :numbered_text(other, others)
       and wording.pieces == other.pieces
       and every at, each in paddings { each.shared_with(others[at]) is not none }
+    :variable(variable) => b.form is :variable(other) and variable.stem == other.stem
     else => a.form == b.form
   }
 }
@@ -118,6 +130,7 @@ pub fn same_form(a: Code, b: Code) -> Bool {
 pub fn same(a: Code, b: Code) -> Bool {
   same_form(a, b) and all_same(a.children, b.children) and match a.form {
     :numbered_text(_, paddings) => b.form is :numbered_text(_, others) and paddings == others
+    :variable(_) => a.form == b.form
     else => true
   }
 }
@@ -136,9 +149,11 @@ pub fn shape_of(item: Code) -> Text {
     :numbered_text(wording, _) => wording.pieces.join("\0")
     :counter(outward, _) => "counter {outward}"
     :cell(outward, column) => "cell {outward} {column}"
+    :variable(variable) => "variable {variable.stem}"
+    :merged(outward, index) => "merged {outward} {index}"
     :rows => "rows"
     :row => "row"
-    :for_loop(_) => "for"
+    :for_loop(variables) => "for " + variables.stems.join(" ")
   }
 
   "{label}({item.children.map(shape_of).join(",")})"

@@ -11,7 +11,8 @@ import warnings
 from decimal import Decimal
 from itertools import accumulate
 
-from stet import Hole, InvalidPython, Line, Literal, MisleadingEncoding, Number, Recording, Section, Template, Wording
+from stet import Hole, InvalidPython, Line, Literal, MisleadingEncoding, Number, Recording, Section, Span
+from stet import Template, Variable, Wording
 
 # A path such as "C:\Work" makes the parser warn, which is no concern of this tool.
 warnings.simplefilter("ignore")
@@ -31,6 +32,7 @@ COLOR = re.compile("#[0-9a-fA-F]+")
 # These find a string's digits and braces, and pass over any that are in an escape.
 RAW_TOKEN = re.compile("(?P<digits>[0-9]+)|(?P<brace>[{}])")
 TOKEN = re.compile(r"\\(?:N\{.*?\}|x..|u.{4}|U.{8}|[0-7]{1,3}|[^{}])|" + RAW_TOKEN.pattern)
+DIGITS = "0123456789"
 MAX_DIGITS = 4300  # Python reads no longer int.
 LOOP_BUILTINS = {"range", "enumerate"}
 # Python adds the last few as it starts, though not in this sandbox.
@@ -59,7 +61,7 @@ def parse(source, with_names):
     read, bound = names_in(tree)
     sections = text.sections(tree) if can_fold else []
     if with_names and sections:
-        named_sections = NamedSource(text.data).sections(ConstantMarker(tree).visit(tree))
+        named_sections = NamedSource(text.data, tree).sections(ConstantMarker(tree).visit(tree))
         for section, named in zip(sections, named_sections, strict=True):
             if named.lines != section.lines:
                 section.named_lines.extend(named.lines)
@@ -451,9 +453,11 @@ class Source:
     def line(self, row, last_row, statements):
         start = self.row_starts[row] + len(self.indent(row))
         end = self.row_starts[last_row] + len(self.rows[last_row])
-        literals = [found for statement in statements for found in literals_inside(statement)]
-        literals = [(node, hole) for node, hole in literals if not self.touches_keyword(node)]
+        literals = [found for statement in statements for found in self.holes_in(statement)]
         return Line(start, end, not statements, *self.cut_out(start, end, literals))
+
+    def holes_in(self, statement):
+        return [(node, hole) for node, hole in literals_inside(statement) if not self.touches_keyword(node)]
 
     def touches_keyword(self, node):
         """Whether a name in its place would run into another word, as in `1if x else"a"`."""
@@ -481,13 +485,72 @@ class Source:
 class NamedSource(Source):
     """The recording as --names sees it."""
 
+    def __init__(self, data, tree):
+        super().__init__(data)
+        self.mentions = numbered_variables_in(tree)
+        self.set_once = {
+            name for name, nodes in self.mentions.items() if not any(type(node.ctx) is ast.Store for node in nodes[1:])
+        }
+
+    def holes_in(self, statement):
+        holes = super().holes_in(statement)
+        match statement:
+            # The column for `size1 = 5` has to get the same name as that for `size4 = 9` in the next inner loop.
+            case ast.Assign([ast.Name(name), *_], value) if name in self.set_once:
+                unnumbered = named_hole(name.rstrip(DIGITS))
+                holes = [(node, unnumbered if node is value else hole) for node, hole in holes]
+        names = (node for node in ast.walk(statement) if isinstance(node, ast.Name))
+        return holes + [(node, UNNAMED) for node in names if node.id in self.mentions]
+
     def literal(self, node):
+        if isinstance(node, ast.Name):
+            mentions = self.mentions[node.id]
+            span = Span(self.start(mentions[0]), self.end(mentions[-1]))
+            return Literal.variable(Variable(self.text(self.start(node), self.end(node)), node.id.rstrip(DIGITS), span))
         if type(node) is ast.Constant and isinstance(node.value, str) and not COLOR.fullmatch(node.value):
             recorded = self.text(self.start(node), self.end(node))
             pieces, digit_runs = cut_at_digits(recorded)
             if digit_runs and LONE_STRING.fullmatch(recorded):
                 return Literal.numbered_text(Wording(recorded, pieces), digit_runs)
         return super().literal(node)
+
+
+def numbered_variables_in(tree):
+    """Returns the mentions, in order, of each numbered variable that could be renamed if they were all in one round."""
+    mentions, assigned, fixed = {}, set(), set()
+    pending = [(tree, None, False)]
+    while pending:
+        node, statement, is_fixed = pending.pop()
+        if isinstance(node, ast.Name) and not is_fixed:
+            mentions.setdefault(node.id, []).append((node, statement))
+        else:
+            fixed.update([node.id] if isinstance(node, ast.Name) else names_bound_by(node))
+        if isinstance(node, ast.Assign):
+            assigned.update(unpacked(node.targets))
+
+        # These may read a variable after its round, or show its name.
+        is_fixed = is_fixed or isinstance(node, ast.Lambda | ast.GeneratorExp | ast.JoinedStr)
+        annotation, statement = getattr(node, "annotation", None), node if isinstance(node, ast.stmt) else statement
+        pending += [(child, statement, is_fixed or child is annotation) for child in ast.iter_child_nodes(node)]
+
+    found = {}
+    for name, uses in mentions.items():
+        if name[-1] in DIGITS and name not in fixed:
+            uses.sort(key=lambda use: (use[0].lineno, use[0].col_offset))
+            if all(node in assigned for node, statement in uses if statement is uses[0][1]):
+                found[name] = [node for node, _ in uses]
+    return found
+
+
+def unpacked(targets):
+    for target in targets:
+        match target:
+            case ast.Tuple(inner) | ast.List(inner):
+                yield from unpacked(inner)
+            case ast.Starred(inner):
+                yield from unpacked([inner])
+            case _:
+                yield target
 
 
 def cut_at_digits(string):

@@ -18,9 +18,23 @@ pub data Hole {
 // A string, and the pieces of an f-string that go around its runs of digits. The first has the `f`.
 pub data Wording { recorded: Text, pieces: List<Text> }
 
+// The bytes `start..end` of the recording.
+pub data Span { start: Size = 0, end: Size = 0 }
+
+pub fn Span.holds(self, inner: Span) -> Bool { @start <= inner.start and inner.end <= @end }
+
+// A numbered variable that's assigned before it's read, and has a hole wherever it's mentioned.
+pub data Variable {
+  spelling: Text,
+  stem: Text,  // Its name without the final digits.
+  span: Span,  // From its first mention in the whole recording to its last.
+}
+
+// What fills a hole. Only --names sees numbered text and variables.
 pub type Literal =
   | atom(text: Text, number: Number?)
   | numbered_text(wording: Wording, digit_runs: List<Text>)
+  | variable(Variable)
   | container(template: Template, items: List<Literal>, is_mutable: Bool)
 
 // A comment, or a logical line of calls and assignments. `start` and `end` are byte offsets, which

@@ -43,7 +43,13 @@ pub fn Style.size_of(self, item: Code) -> Int {
   @indent.size + @text_of(item).size + @line_break.size
 }
 
-type Scope { counter: Text?, columns: List<Text> }
+type Scope {
+  counter: Text?,
+  columns: List<Text>,
+  stems: List<Text>,
+  merged: Map<Size, Text> = Map(),  // The names that its merged variables have been given so far.
+  used: Set<Text> = Set(),          // Those, and the ones given in its inner loops.
+}
 
 // `number_by_stem` saves a wide table from trying every earlier number for each column.
 type Names { in_scope: Set<Text> = Set(), number_by_stem: Map<Text, Int> = Map() }
@@ -67,6 +73,8 @@ fn Writer.write(edit self, item: Code) {
       @write_counter(name, item.children[0], item.children[1], places)
     }
     :cell(outward, column) => @text.add(@scope(outward).columns[column])
+    :variable(variable) => @text.add(variable.spelling)
+    :merged(outward, index) => @text.add(@merged_name(@scopes.size - 1 - outward, index))
     :rows => @write_list("[", @texts_inside(item.children), "]")
     :row => @write_row(item.children)
     :for_loop(variables) => @write_loop(variables, item.children[0], item.children[1..])
@@ -208,11 +216,13 @@ fn Writer.write_list(edit self, open: Str, texts: [Text], close: Str) {
 
 fn Writer.write_loop(edit self, variables: Variables, source: Code, body: [Code]) {
   outer_names = copy @names
+  @reserve_stems(variables, body)
   scope = Scope {
     counter: if variables.has_counter { @take_name(counter_letters) } else { none },
     columns: variables.columns.map(name => {
       if name is some(word) { @take_name([word]) } else { @take_name(column_letters) }
     }),
+    stems: variables.stems,
   }
 
   @write_header(scope, source)
@@ -253,6 +263,35 @@ fn Writer.write_header(edit self, scope: Scope, source: Code) {
     @write(source)
     @text.add(":")
   }
+}
+
+// Keeps counters and columns off the names of merged variables. None has a name like `desc_2`.
+fn Writer.reserve_stems(edit self, variables: Variables, body: [Code]) {
+  @names.in_scope.extend(variables.stems)
+  for item in body {
+    if item.form is :for_loop(inner) { @reserve_stems(inner, item.children[1..]) }
+  }
+}
+
+// A merged variable is named where it's first written, which is where it's assigned.
+fn Writer.merged_name(edit self, level: Size, index: Size) -> Text {
+  if @scopes[level].merged.get(index) is some(known) { return known }
+  stem = @scopes[level].stems[index]
+  var name = copy stem, number = 1
+  while @is_taken(name, level) {
+    number += 1
+    name = "{stem}_{number}"
+  }
+
+  @scopes[level].merged[index] = name
+  for edit scope in @scopes { scope.used.add(name) }
+  name
+}
+
+fn Writer.is_taken(self, name: Str, level: Size) -> Bool {
+  @style.taken_names.has(name)
+    or @scopes[level].used.has(name)
+    or @scopes[..level].any(scope => scope.merged.any((_, given) => given == name))
 }
 
 // Tries each stem by itself, and then with 2, 3 and so on after it.

@@ -1,7 +1,9 @@
 // Rolls a given run into one loop. What the rounds have in the same place is a column, and each
-// column becomes a constant, a counter or a column of the loop's table.
+// column becomes a constant, a counter, a column of the loop's table or a merged variable.
 import ./code { Code, Variables }
 import ./counter { Counter }
+import ./recording { Span, Variable }
+import ./variables { Merges }
 
 // About how many bytes a counter's arithmetic takes, and the two uses of a column's name.
 const counter_width = 10
@@ -13,7 +15,7 @@ pub fn loop_of(items: [Code], period: Size) -> Code? {
 
   if items[..period].all(item => item.form is :comment(_)) { return none }
   rounds = items.size / period
-  var header = Header {}, body = List<Code>()
+  var header = Header { rounds: items.chunks(period).map(code.span_of) }, body = List<Code>()
   for at in 0..period {
     body.push(
       try header.merge(List.filled_by(rounds, round => items[round * period + at]), 0, none)
@@ -22,14 +24,18 @@ pub fn loop_of(items: [Code], period: Size) -> Code? {
 
   var children: List<Code> = [header.source(rounds)]
   children.append(body)
+  stems: List<Text> = header.merges.merged.map(column => column[0].stem)
   code.node(
-    :for_loop(Variables { has_counter: header.has_counter, columns: header.names }),
+    :for_loop(Variables { has_counter: header.has_counter, columns: header.names, stems }),
     children,
+    code.span_of(items),
   )
 }
 
 // What the loop has to supply to its body.
 type Header {
+  rounds: List<Span>,
+  merges: Merges = Merges(),
   has_counter: Bool = false,
   columns: List<List<Code>> = [],
   names: List<Text?> = [],
@@ -56,6 +62,11 @@ fn Header.merge(edit self, column: [Code], outward: Size, name: Text?) -> Code? 
       code.integer(steady.start),
       code.integer(steady.step),
     ])
+  }
+
+  if column[0].form is :variable(_) {
+    if not has_matching_parts(column) { return none }
+    return code.node(:merged(outward, try @merges.add(column.filter_map(variable_of), @rounds)))
   }
 
   // An inner loop would pass one list to several calls, and any of them might change it.
@@ -102,12 +113,17 @@ fn Header.add_column(edit self, column: [Code], name: Text?) -> Size {
   index
 }
 
+fn variable_of(item: Code) -> Variable? {
+  if item.form is :variable(variable) { variable.value } else { none }
+}
+
 fn part_name(item: Code, at: Size) -> Text? {
   match item.form {
     :statement(pattern) | :container(pattern, _) => pattern.template.holes[at].name
     :counter(_, _) => if at == 0 { "start" } else { "step" }
-    :for_loop(variables) => if variables.columns.is_empty() { "count" } else { "rows" }
+    :for_loop(supplied) => if supplied.columns.is_empty() { "count" } else { "rows" }
     :atom(_, _) | :numbered_text(_, _) | :comment(_) | :cell(_, _) | :rows | :row => none
+    :variable(_) | :merged(_, _) => none
   }
 }
 

@@ -57,5 +57,5 @@ fn has_any(item: Code, chosen: Set<Pieces>) -> Bool {
 fn with_atoms(item: Code, chosen: Set<Pieces>) -> Code {
   if not has_any(item, chosen) { return item }
   if item.form is :numbered_text(wording, _) { return code.node(:atom(wording.recorded, none)) }
-  code.node(copy item.form, item.children.map(child => with_atoms(child, chosen)))
+  code.node(copy item.form, item.children.map(child => with_atoms(child, chosen)), item.span)
 }
