@@ -4,7 +4,7 @@
 import ./code { Code }
 import ./parts { Part }
 import ./render { Style }
-import ./repeats
+import ./rounds { repeats_in }
 import ./runs { Run }
 import ./trends
 
@@ -74,7 +74,7 @@ fn rolled(current: [Part], chosen: [Run], style: Style) -> List<Part> {
 fn families_in(items: [Code]) -> List<Family> {
   shapes = items.map(code.shape_of)
   var steady = Map<List<Text>, Family>(), whole = Map<List<Text>, Family>()
-  for repeat in repeats.find(shapes) {
+  for repeat in repeats_in(items) {
     for run in runs.longest_in(repeat) {
       add_run(edit whole, shapes, run, score_of(items, run))
       for piece in steady_runs_in(items, run) {

@@ -4,7 +4,7 @@ import ./choice { Offer }
 import ./code { Code }
 import ./parts { Part }
 import ./render { Style }
-import ./repeats
+import ./rounds { repeats_in }
 import ./runs { Run }
 import ./trends
 
@@ -82,7 +82,7 @@ fn paying_runs(part: Part, route: [Size], body: [Code], style: Style) -> List<Ru
 
 fn runs_in(body: [Code]) -> List<Run> {
   var found = List<Run>()
-  for repeat in repeats.find(body.map(code.shape_of)) {
+  for repeat in repeats_in(body) {
     if runs.is_short(repeat) {
       found.append(runs.all_in(repeat))
     } else {
@@ -105,7 +105,10 @@ fn saving_of(run: Run, nest: Part, route: [Size], style: Style) -> Int? {
 fn narrowed(part: Part, kept: Run, style: Style) -> Part? {
   :rolled(period, run) = part.plan else return none
   var rounds = List<Part>()
-  for round in run.value.chunks(period) { rounds.extend(round[kept.start..kept.end()]) }
+  for round in run.value.chunks(period) {
+    rounds.append(parts.in_place_of(round, round[kept.start..kept.end()]))
+  }
+
   Part.of_loop(rounds, kept.end() - kept.start, style)
 }
 

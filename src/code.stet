@@ -62,6 +62,11 @@ pub fn span_of(run: [Code]) -> Span {
   Span { start: run[0].span.start, end: run[run.size - 1].span.end }
 }
 
+pub fn Node.stretched_over(self, other: Span) -> Code {
+  span = Span { start: min(@span.start, other.start), end: max(@span.end, other.end) }
+  Frozen.of(Node { ..self, span })
+}
+
 fn from_literal(literal: Literal) -> Code {
   match literal {
     :atom(text, number) => node(:atom(text, number))

@@ -107,8 +107,20 @@ pub fn isolated(part: Part, route: [Size], style: Style) -> Part? {
   at = route.first() else return part
   :rolled(period, run) = part.plan else return none
   var rounds = List<Part>()
-  for round in run.value.chunks(period) { rounds.push(try isolated(round[at], route[1..], style)) }
+  for round in run.value.chunks(period) {
+    rounds.append(in_place_of(round, [try isolated(round[at], route[1..], style)]))
+  }
+
   Part.of_loop(rounds, 1, style)
+}
+
+// Lets some of a round be measured without the rest, and keep the round's variables as its own.
+pub fn in_place_of(round: [Part], take kept: List<Part>) -> List<Part> {
+  var parts = kept
+  last = parts.size - 1
+  parts[0].code = parts[0].code.stretched_over(round[0].code.span)
+  parts[last].code = parts[last].code.stretched_over(round[round.size - 1].code.span)
+  parts
 }
 
 // The route to each inner loop, as its place in each body on the way. Later and deeper loops come

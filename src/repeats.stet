@@ -7,12 +7,19 @@ pub data Repeat { start: Size, end: Size, period: Size }
 
 // Returns each repeat at its full length and with its shortest period, with short periods first.
 pub fn find<T: Key + Copy>(items: [T]) -> List<Repeat> {
-  var id_by_item = Map<T, Size>(), ids = List<Size>()
-  for item in items { ids.push(id_by_item.get_or_insert(item, id_by_item.size)) }
+  ids = ids_of(items)
   find_where(ids.size, 1, (at, period) => ids[at] == ids[at + period])
 }
 
-// The same for any test of the items `at`, `at + period` and so on, up to `steps` periods ahead.
+// Equal items get equal numbers, which are quicker to compare.
+pub fn ids_of<T: Key + Copy>(items: [T]) -> List<Size> {
+  var id_by_item = Map<T, Size>(), ids = List<Size>()
+  for item in items { ids.push(id_by_item.get_or_insert(item, id_by_item.size)) }
+  ids
+}
+
+// Like `find`, for any test of the items `at`, `at + period` and so on, up to `steps` periods
+// ahead.
 pub fn find_where(size: Size, steps: Size, matches: fn(Size, Size) -> Bool) -> List<Repeat> {
   require steps > 0
 

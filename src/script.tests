@@ -568,3 +568,60 @@ test "the loops of a nest name their variables in order of assignment" {
 
     """
 }
+
+fn numbers(first: Int, last: Int) -> Text {
+  List.filled_by(last - first + 1, at => "{first + at}").join("|")
+}
+
+test "a long run is cut around a round whose variable is used later" {
+  form = "layer?0 = doc.add_layer(?0)\nlayer?0.hide()"
+  expect named(rounds(form, numbers(1, 30)) + "doc.select(layer12)\n") == """
+    for i in range(11):
+        layer = doc.add_layer(1 + i)
+        layer.hide()
+    layer12 = doc.add_layer(12)
+    layer12.hide()
+    for i in range(18):
+        layer = doc.add_layer(13 + i)
+        layer.hide()
+    doc.select(layer12)
+
+    """
+}
+
+test "a round begins with its variable, though the rounds on both sides are partly like it" {
+  (uses, more) = ("abcde".chars.map(call => "x?0.{call}()").join("\n"), "x?0.f()\nx?0.g()")
+  source = rounds("x?0 = old()\n{uses}\n{more}", "1")
+    + rounds("x?0 = new()\n{uses}\n{more}", numbers(2, 7))
+    + rounds("x?0 = new()\n{uses}\nx?0.h()\nx?0.i()", "8")
+  expect named(source).contains("x1.g()\nfor _ in range(6):\n    x = new()\n")
+}
+
+test "variables that aren't merged may take turns, beside ones that are" {
+  round = "layer?0 = doc.add_layer('Wing ?0')\nside?1.add(layer?0)"
+  turns = List.filled_by(12, at => "{at} {1 + at % 2}").join("|")
+  expect named("side1 = g()\nside2 = h()\n" + rounds(round, turns)).ends_with("""
+    for i in range(6):
+        layer = doc.add_layer(f'Wing \{2 * i}')
+        side1.add(layer)
+        layer_2 = doc.add_layer(f'Wing \{1 + 2 * i}')
+        side2.add(layer_2)
+
+    """)
+}
+
+test "an inner loop that only pays in its nest may use a merged variable" {
+  var source = ""
+  for at in 0..4 {
+    source.add("g{at} = doc.add_group()\n")
+    for step in 0..3 { source.add("g{at}.f({7 * at + 3 * step})\n") }
+  }
+
+  expect named(source) == """
+    for i in range(4):
+        g = doc.add_group()
+        for j in range(3):
+            g.f(7 * i + 3 * j)
+
+    """
+}

@@ -5,7 +5,7 @@ import ./choice { Offer }
 import ./code { Code }
 import ./parts { Part }
 import ./render { Style }
-import ./repeats
+import ./rounds { repeats_in }
 import ./runs { Run }
 import ./split
 import ./strings
@@ -105,7 +105,7 @@ fn foldings_in(folded: [Part]) -> List<Folding> {
 fn roll_eagerly(current: [Part], style: Style) -> List<Part>? {
   items = current.map(part => part.code)
   var suggested = List<Run>(), offers = List<Offer>()
-  for repeat in repeats.find(items.map(code.shape_of)) {
+  for repeat in repeats_in(items) {
     for run in runs.longest_in(repeat) {
       steady = trends.steady_pieces(items, run)
       weight = if steady.is_empty() { 1 } else { steady_weight }
@@ -140,7 +140,7 @@ type Pass { parts: [Part], style: read Style, lookahead: Size }
 fn Pass.foldings(self) -> List<Folding> {
   items = @parts.map(part => part.code)
   var found = List<Folding>()
-  for repeat in repeats.find(items.map(code.shape_of)) {
+  for repeat in repeats_in(items) {
     if runs.is_short(repeat) {
       found.append(runs.all_in(repeat).filter_map(run => @folding_of(run)))
     } else {
