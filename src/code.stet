@@ -9,9 +9,10 @@ pub type Node {
   pub readonly form: Form,
   pub readonly children: List<Code>,
   pub readonly is_literal: Bool,
-  pub readonly is_mutable: Bool,  // Whether it holds a list, a set or a dict.
-  pub readonly width: Int,        // About how many bytes its atoms would take in a table.
-  pub readonly span: Span,        // The text that a line or a loop stands for.
+  pub readonly is_mutable: Bool,     // Whether it holds a list, a set or a dict.
+  pub readonly has_variables: Bool,  // Whether it holds any that could still be merged.
+  pub readonly width: Int,           // About how many bytes its atoms would take in a table.
+  pub readonly span: Span,           // The text that a line or a loop stands for.
 }
 
 // A counter, a cell or a merged variable belongs to the loop that's `outward` loops beyond the
@@ -41,13 +42,14 @@ pub fn node(take form: Form, take children: List<Code> = [], span: Span = Span {
   is_literal = form is :atom(_, _) | :numbered_text(_, _) | :container(_, _) | :rows | :row
     and children.all(child => child.is_literal)
   is_mutable = form is :container(_, true) or children.any(child => child.is_mutable)
+  has_variables = form is :variable(_) or children.any(child => child.has_variables)
   width = match form {
     :atom(text, _) => text.size + ", ".size
     :numbered_text(wording, _) => wording.recorded.size + ", ".size
     else => children.sum(child => child.width)
   }
 
-  Frozen.of(Node { form, children, is_literal, is_mutable, width, span })
+  Frozen.of(Node { form, children, is_literal, is_mutable, has_variables, width, span })
 }
 
 pub fn integer(units: Units) -> Code { node(:atom("{units}", Number { units, places: 0 })) }
@@ -106,17 +108,16 @@ pub fn Node.spelling(self) -> Str? {
   }
 }
 
-// The form that can stand for all of the column, if its items differ only in their children.
-pub fn shared_form(column: [Code]) -> Form? {
-  if not column.all(item => same_form(item, column[0])) { return none }
-  :numbered_text(wording, first) = column[0].form else return column[0].form
+// The paddings that suit every item in a column of numbered text, if there are any.
+pub fn shared_paddings(column: [Code]) -> List<Padding>? {
+  :numbered_text(_, first) = column[0].form else return none
   var shared = copy first
   for item in column {
     :numbered_text(_, paddings) = item.form else return none
     for at, edit each in shared { each = try each.shared_with(paddings[at]) }
   }
 
-  :numbered_text(wording, shared)
+  shared
 }
 
 // Whether the two differ only in their children's contents.

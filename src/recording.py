@@ -142,7 +142,8 @@ def names_in(tree):
     for node in ast.walk(tree):
         if isinstance(node, ast.Name) and isinstance(node.ctx, ast.Load):
             read.add(node.id)
-        bound.update(names_bound_by(node))
+        else:
+            bound.update(names_bound_by(node))
     return read, bound
 
 

@@ -15,7 +15,9 @@ pub fn loop_of(items: [Code], period: Size) -> Code? {
 
   if items[..period].all(item => item.form is :comment(_)) { return none }
   rounds = items.size / period
-  var header = Header { rounds: items.chunks(period).map(code.span_of) }, body = List<Code>()
+  has_variables = items[..period].any(item => item.has_variables)
+  spans: List<Span> = if has_variables { items.chunks(period).map(code.span_of) } else { [] }
+  var header = Header { rounds: spans }, body = List<Code>()
   for at in 0..period {
     body.push(
       try header.merge(List.filled_by(rounds, round => items[round * period + at]), 0, none)
@@ -34,7 +36,7 @@ pub fn loop_of(items: [Code], period: Size) -> Code? {
 
 // What the loop has to supply to its body.
 type Header {
-  rounds: List<Span>,
+  rounds: List<Span>,  // Only a loop with variables needs these.
   merges: Merges = Merges(),
   has_counter: Bool = false,
   columns: List<List<Code>> = [],
@@ -83,7 +85,7 @@ fn Header.merge(edit self, column: [Code], outward: Size, name: Text?) -> Code? 
 }
 
 fn Header.merge_parts(edit self, column: [Code], outward: Size) -> Code? {
-  form = try code.shared_form(column)
+  if not has_matching_parts(column) { return none }
   first = column[0]
   var children = List<Code>()
   for at in 0..first.children.size {
@@ -97,7 +99,8 @@ fn Header.merge_parts(edit self, column: [Code], outward: Size) -> Code? {
     )
   }
 
-  code.node(form, children)
+  :numbered_text(wording, _) = first.form else return code.node(first.form, children)
+  code.node(:numbered_text(wording, try code.shared_paddings(column)), children)
 }
 
 // Equal columns of atoms share a variable. Containers don't, since they may be changed.
@@ -129,7 +132,10 @@ fn part_name(item: Code, at: Size) -> Text? {
 
 pub fn is_constant(column: [Code]) -> Bool { column[1..].all(item => code.same(item, column[0])) }
 
-pub fn has_matching_parts(column: [Code]) -> Bool { code.shared_form(column) is not none }
+pub fn has_matching_parts(column: [Code]) -> Bool {
+  column.all(item => code.same_form(item, column[0]))
+    and (column[0].form is not :numbered_text(_, _) or code.shared_paddings(column) is not none)
+}
 
 pub fn parts_at(column: [Code], at: Size) -> List<Code> { column.map(item => item.children[at]) }
 

@@ -12,6 +12,7 @@ data Reach { first: Size, last: Size, place: Size }
 
 pub fn repeats_in(items: [Code]) -> List<Repeat> {
   shapes = repeats.ids_of(items.map(code.shape_of))
+  if not items.any(item => item.has_variables) { return repeats.find(shapes) }
   mentions = mentions_in(items)
   found = repeats.find_where(items.size, 1, (at, period) => {
     shapes[at] == shapes[at + period] and every place, mention in mentions[at] {
@@ -39,7 +40,7 @@ fn mentions_in(items: [Code]) -> List<List<Mention>> {
 }
 
 fn variables_in(item: Code) -> List<Span> {
-  if item.is_literal { return [] }
+  if not item.has_variables { return [] }
   if item.form is :variable(variable) {
     [variable.span]
   } else {

@@ -68,7 +68,7 @@ def compare(script, recording, with_names):
     try:
         if not are_identical(unroller.unroll(folded, new_layout), unroller.unroll(recorded, old_layout)):
             return Verdict.calls_differ
-        if unroller.mentions and not are_safely_merged(unroller.mentions, names_in(folded)):
+        if unroller.mentions and not are_safely_merged(unroller.mentions, names_in(folded)[0]):
             return Verdict.calls_differ
     except UnsafeLoop:
         return Verdict.calls_differ
@@ -117,10 +117,15 @@ def name_defined_by(node):
 
 
 def names_in(tree):
-    names = variables_in(tree)
+    """Returns all of its names, and those that it defines."""
+    names, defined = set(), set()
     for node in ast.walk(tree):
-        names.update(node.names if isinstance(node, ast.Global | ast.Nonlocal) else [name_defined_by(node)])
-    return names
+        defined.add(name_defined_by(node))
+        if isinstance(node, ast.Name):
+            names.add(node.id)
+        elif isinstance(node, ast.Global | ast.Nonlocal):
+            names.update(node.names)
+    return names | defined, defined
 
 
 def names_changed_in(tree):
@@ -217,7 +222,7 @@ class Unroller:
     def __init__(self, recorded, with_names):
         self.with_names = with_names
         self.changed_variables, self.changed_attributes = names_changed_in(recorded) if with_names else ((), ())
-        self.recorded_names, self.redefined = names_in(recorded), set(map(name_defined_by, ast.walk(recorded)))
+        self.recorded_names, self.redefined = names_in(recorded)
         if "*" in self.redefined:
             self.redefined |= {"range", "enumerate"}
         self.restored_from = {}  # The line from which a new import makes each of those Python's again.
