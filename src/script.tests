@@ -625,3 +625,20 @@ test "an inner loop that only pays in its nest may use a merged variable" {
 
     """
 }
+
+fn exports(name_for: fn(Int) -> Str) -> Text {
+  List.filled_by(40, at => "export('art/{name_for(at)}_{at * at % 97}.png')\n").join("")
+}
+
+fn calls_in(script: Str) -> List<Text> {
+  script.lines().filter(line => line.contains("export")).map(line => copy line.trim())
+}
+
+test "a long run is cut or grouped by its strings' wording, though their numbers wander" {
+  (tree, rock) = (`export(f'art/tree_{a}.png')`, `export(f'art/rock_{a}.png')`)
+  expect calls_in(named(exports(at => if at < 25 { "tree" } else { "rock" }))) == [tree, rock]
+  expect calls_in(named(exports(at => if at == 20 { "rock" } else { "tree" })))
+    == [tree, "export('art/rock_12.png')", tree]
+  expect calls_in(named(exports(at => if at % 2 == 0 { "tree" } else { "rock" })))
+    == [tree, rock.replace("\{a}", "\{b}")]
+}

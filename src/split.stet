@@ -50,7 +50,7 @@ pub fn pieces_of(run: Run, round_sizes: [Int], values: [Trend], nested: [Measure
 fn added_to_body(values: [Trend], start: Size, end: Size) -> Int {
   values.sum(value => match value.counter_count(start, end) {
     some(count) => count * " + 5 * i".size
-    none => roll.name_width - value.width(start, start + 1)
+    none => roll.name_width - value.width(start, end, 1)
   })
 }
 
@@ -58,7 +58,7 @@ fn table_size(values: [Trend], start: Size, end: Size) -> Int {
   var size = 0, columns = 0
   for value in values {
     if value.counter_count(start, end) is none {
-      size += value.width(start, end)
+      size += value.width(start, end, end - start)
       columns += 1
     }
   }

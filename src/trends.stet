@@ -15,6 +15,10 @@ pub type Trend {
   steps: List<Step?>,       // From each round to the next, or none if more than numbers changed.
   steady_from: List<Size>,  // For each round, where the equal steps that lead to it began.
   width_before: List<Int>,  // The running total of the values' widths.
+  // If any value is numbered text, these have where the like strings that lead to each round began,
+  // and the running total of the widths of just the numbers that change.
+  alike_from: List<Size> = [],
+  digits_before: List<Int> = [],
 }
 
 pub fn of_run(items: [Code], run: Run) -> List<Trend> {
@@ -62,7 +66,29 @@ fn Trend.new(take values: List<Code>) -> Trend {
   }
 
   for round, value in values { width_before.push(width_before[round] + value.width) }
-  Trend { values, steps, steady_from, width_before }
+  var trend = Trend { values, steps, steady_from, width_before }
+  if trend.values.any(value => value.form is :numbered_text(_, _)) { trend.follow_text() }
+  trend
+}
+
+fn Trend.follow_text(edit self) {
+  @digits_before.push(0)
+  for round, value in @values {
+    is_alike = round > 0 and are_like_strings(@values[round - 1], value)
+    @alike_from.push(if is_alike { @alike_from[round - 1] } else { round })
+    var width = 0
+    for at, number in value.children {
+      if not (is_alike and code.same(@values[round - 1].children[at], number)) {
+        width += number.width
+      }
+    }
+
+    @digits_before.push(@digits_before[round] + width)
+  }
+}
+
+fn are_like_strings(first: Code, second: Code) -> Bool {
+  first.form is :numbered_text(_, _) and code.same_form(first, second)
 }
 
 fn step_between(first: Code, second: Code) -> Step? {
@@ -85,8 +111,13 @@ pub fn Trend.counter_count(self, start: Size, end: Size) -> Int? {
   if count > 0 and end - start < counter.min_steady_count { none } else { count }
 }
 
-pub fn Trend.width(self, start: Size, end: Size) -> Int {
-  @width_before[end] - @width_before[start]
+// About how many bytes the first `count` of the rounds `start..end` take in a table of them all.
+pub fn Trend.width(self, start: Size, end: Size, count: Size) -> Int {
+  if @alike_from.get(end - 1) is some(from) and from <= start {
+    return @digits_before[start + count] - @digits_before[start]
+  }
+
+  @width_before[start + count] - @width_before[start]
 }
 
 // The cycles of each of a run's values, and of all of them together.
@@ -98,6 +129,9 @@ pub fn cycles_in(values: [Trend]) -> List<Repeat> {
 fn Trend.cycles(self) -> List<Repeat> {
   // The values may come again, as in 0 5 9 0 5 9.
   var found = repeats.find(@values.map(atoms_in))
+
+  // Or strings may come again with other numbers, as in left_7 right_2 left_9 right_4.
+  if not @alike_from.is_empty() { found.append(repeats.find(@values.map(without_numbers))) }
 
   // Or else several steady values may take turns, as in 49 51 48 52 47 53.
   found.append(repeats.find_where(@values.size, 2, (at, period) => {
@@ -131,6 +165,10 @@ fn joint_cycles(values: [Trend]) -> List<Repeat> {
 // The step to the next round, or else the value itself.
 fn Trend.move_from(self, round: Size) -> (Step?, List<Text>) {
   if @steps[round] is some(step) { (step, []) } else { (none, atoms_in(@values[round])) }
+}
+
+fn without_numbers(value: Code) -> List<Text> {
+  if value.form is :numbered_text(wording, _) { wording.pieces } else { atoms_in(value) }
 }
 
 fn atoms_in(value: Code) -> List<Text> {
