@@ -134,10 +134,12 @@ pub fn same_form(a: Code, b: Code) -> Bool {
 }
 
 pub fn same(a: Code, b: Code) -> Bool {
-  same_form(a, b) and all_same(a.children, b.children) and match a.form {
-    :numbered_text(_, paddings) => b.form is :numbered_text(_, others) and paddings == others
+  match a.form {
+    :atom(text, _) => b.form is :atom(other, _) and text == other
     :variable(_) => a.form == b.form
-    else => true
+    :numbered_text(_, paddings) if b.form is :numbered_text(_, others) and paddings != others =>
+      false
+    else => same_form(a, b) and all_same(a.children, b.children)
   }
 }
 

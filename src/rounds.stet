@@ -11,8 +11,8 @@ data Mention { variable: Span, reach: Reach? }
 data Reach { first: Size, last: Size, place: Size }
 
 pub fn repeats_in(items: [Code]) -> List<Repeat> {
+  if not items.any(item => item.has_variables) { return repeats.find(items.map(code.shape_of)) }
   shapes = repeats.ids_of(items.map(code.shape_of))
-  if not items.any(item => item.has_variables) { return repeats.find(shapes) }
   mentions = mentions_in(items)
   found = repeats.find_where(items.size, 1, (at, period) => {
     shapes[at] == shapes[at + period] and every place, mention in mentions[at] {

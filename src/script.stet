@@ -3,7 +3,9 @@ import ./code { Code }
 import ./parts { Part }
 import ./recording { Parser, Recording, Section }
 import ./render { Style }
+import ./repeats
 import ./search
+import ./strings
 import ./unroller { Unroller }
 
 // Only a bug in this program can cause this.
@@ -73,10 +75,19 @@ fn plain_foldings(parsed: Recording) -> List<Folded> {
 // The search is a heuristic, and could miss a plain loop once more lines look alike.
 fn named_foldings(parsed: Recording, plain: [Folded]) -> List<Folded> {
   List.filled_by(plain.size, at => {
-    (lines, known) = (parsed.sections[at].named_lines, plain[at])
-    if lines.is_empty() { return known }
-    Folded { ..known, parts: search.fold(lines.map(code.from_line), known.style, known.parts) }
+    (section, known) = (parsed.sections[at], plain[at])
+    lines = section.named_lines.map(code.from_line)
+    if lines.is_empty() or not differ_in_names(lines, section) { return known }
+    Folded { ..known, parts: search.fold(lines, known.style, known.parts) }
   })
+}
+
+// If each name and string is the same wherever its line repeats, a second search would find
+// nothing.
+fn differ_in_names(named_lines: [Code], section: Section) -> Bool {
+  plain_shapes = section.lines.map(line => code.shape_of(code.from_line(line)))
+  repeats.ids_of(named_lines.map(code.shape_of)) != repeats.ids_of(plain_shapes)
+    or strings.any_differ_in_numbers(named_lines)
 }
 
 fn script_of(source: Str, parsed: Recording, foldings: [Folded]) -> Text {

@@ -2,6 +2,7 @@
 // finished loop, and goes back to a table of whole strings if that's as short.
 import ./code { Code }
 import ./parts { Part }
+import ./recording { Wording }
 import ./render { Style }
 
 // The pieces of an f-string, which stand for all the strings that are written like it.
@@ -29,6 +30,21 @@ pub fn whole_where_as_short(part: Part, style: Style) -> Part {
 pub fn all_whole(part: Part, style: Style) -> Part? {
   found = f_strings_in(part.code)
   if found.is_empty() { none } else { made_whole(part, Set.of(found), style) }
+}
+
+pub fn any_differ_in_numbers(lines: [Code]) -> Bool {
+  var first_by_pieces = Map<Pieces, Text>()
+  lines.flat_map(wordings_in).any(wording => {
+    first_by_pieces.get_or_insert(wording.pieces, wording.recorded) != wording.recorded
+  })
+}
+
+fn wordings_in(item: Code) -> List<Frozen<Wording>> {
+  if item.form is :numbered_text(wording, _) {
+    [wording]
+  } else {
+    item.children.flat_map(wordings_in)
+  }
 }
 
 fn f_strings_in(item: Code) -> List<Pieces> {

@@ -1,8 +1,9 @@
 #!/usr/bin/env python3
-"""A stroke's pixels repeat at every scale. Each of these should fold in a second or two."""
+"""A stroke's pixels repeat at every scale. Each of these should fold in a second or two, as should names."""
 import math
 import os
 import random
+import re
 import resource
 import subprocess
 from pathlib import Path
@@ -10,11 +11,11 @@ from pathlib import Path
 LINES, MAX_SECONDS = 2000, 20
 
 
-def seconds_for(points):
+def seconds_for(recording, *options):
     """This is time on a processor, so other work on the machine hardly counts."""
-    Path("recording.py").write_text("".join(f"canvas.dab({round(x)}, {round(y)})\n" for x, y in points))
+    Path("recording.py").write_text(recording)
     before = resource.getrusage(resource.RUSAGE_CHILDREN).ru_utime
-    subprocess.run([os.environ["PROGRAM"], "recording.py", "-o", "script.py"], check=True)
+    subprocess.run([os.environ["PROGRAM"], "recording.py", "-o", "script.py", *options], check=True)
     return resource.getrusage(resource.RUSAGE_CHILDREN).ru_utime - before
 
 
@@ -27,5 +28,17 @@ strokes["a circle"] = [(300 * math.cos(at / 300), 300 * math.sin(at / 300)) for 
 strokes["a diagonal stroke"] = [(at, 0.618034 * at) for at in range(LINES)]
 
 for name, points in strokes.items():
-    seconds = seconds_for(points)
+    seconds = seconds_for("".join(f"canvas.dab({round(x)}, {round(y)})\n" for x, y in points))
     assert seconds < MAX_SECONDS, f"{name} took {seconds:.0f} s"
+
+# Each # is a round's number, and each ? is any number.
+ROUNDS = [
+    "doc.setCurrentTime(#)\ndoc.exportImage('frame_#.png', info)\n",
+    "desc#0 = Action()\ndesc#1 = Action()\ndesc#1.put(cid('Opct'), ?)\ndesc#0.put(desc#1)\nrun(desc#0, Dialog.NO)\n",
+    "canvas.stamp('tip_?.png', ?, Blend.MODE_?)\n",
+    "layer# = doc.add_layer('Cloud #')\nlayer?.move(#, ?)\n",
+]
+for form in ROUNDS:
+    rounds = (form.replace("#", str(at)) for at in range(LINES // form.count("\n")))
+    seconds = seconds_for(re.sub(r"\?", lambda _: str(rng.randrange(99)), "".join(rounds)), "--names")
+    assert seconds < MAX_SECONDS / 4, f"{form!r} took {seconds:.0f} s"
