@@ -64,10 +64,7 @@ pub fn span_of(run: [Code]) -> Span {
   Span { start: run[0].span.start, end: run[run.size - 1].span.end }
 }
 
-pub fn Node.stretched_over(self, other: Span) -> Code {
-  span = Span { start: min(@span.start, other.start), end: max(@span.end, other.end) }
-  Frozen.of(Node { ..self, span })
-}
+pub fn Node.with_span(self, span: Span) -> Code { Frozen.of(Node { ..copy self, span }) }
 
 fn from_literal(literal: Literal) -> Code {
   match literal {

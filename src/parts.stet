@@ -1,6 +1,7 @@
 // A section is a list of parts, each of them a line or a loop. A loop remembers how it was rolled,
 // so that other lines can be rolled in the same way, and its inner loops can be unfolded again.
 import ./code { Code }
+import ./recording { Span }
 import ./render { Style }
 import ./roll
 
@@ -116,11 +117,28 @@ pub fn isolated(part: Part, route: [Size], style: Style) -> Part? {
 
 // Lets some of a round be measured without the rest, and keep the round's variables as its own.
 pub fn in_place_of(round: [Part], take kept: List<Part>) -> List<Part> {
-  var parts = kept
+  if not kept.any(part => part.code.has_variables) { return kept }
+  stretched(kept, Span {
+    start: round[0].code.span.start,
+    end: round[round.size - 1].code.span.end,
+  })
+}
+
+// This goes down to the lines, so that it lasts when their loops are rolled again.
+fn stretched(take run: List<Part>, span: Span) -> List<Part> {
+  var parts = run
+  parts[0].set_span(Span { ..parts[0].code.span, start: span.start })
   last = parts.size - 1
-  parts[0].code = parts[0].code.stretched_over(round[0].code.span)
-  parts[last].code = parts[last].code.stretched_over(round[round.size - 1].code.span)
+  parts[last].set_span(Span { ..parts[last].code.span, end: span.end })
   parts
+}
+
+fn Part.set_span(edit self, span: Span) {
+  if span == @code.span { return }
+  @code = @code.with_span(span)
+  if @plan is :rolled(period, run) {
+    @plan = :rolled(period, Frozen.of(stretched(copy run.value, span)))
+  }
 }
 
 // The route to each inner loop, as its place in each body on the way. Later and deeper loops come
