@@ -47,6 +47,12 @@ VALUES = [
     "(-\n1)", "(-  # c\n1)", "()", "[]", "{}", "{1}", "(1,)", "[[]]", "{1: [2]}", "(1,  # c\n2)", "[\n1,\n]",
 ]
 
+# With --names, these take the place of some of the values above. Each ? is a digit.
+NAMED_VALUES = [
+    "A", "m.B", "(m) . C?", "(m  # c\n.D)", "-É", "[A, 'y?']", "'y?'", "'y0?'", "'{?}\\{'", "R'\\?\\''", '"""?"?"""',
+    "'\\ud800?'",
+]
+
 ACTIONS = (ast.Expr, ast.Assign, ast.AugAssign, ast.AnnAssign, ast.Delete)
 
 # This run goes wherever a loop may stand, and has to be gone from the script.
@@ -104,7 +110,10 @@ class Recorder:
         count, gap = self.rng.randint(2, 12), self.rng.choice(["", "", "", "\n", " \t\n", "\f\n"])
         indent = self.rng.choice([""] * 9 + ["\f"]) + indent
         body = [random_rounds(self.rng, form, count) for form in self.rng.choices(STATEMENTS, k=self.rng.randint(1, 3))]
-        return "".join(f"{indent}{line}\n{gap}" for lines in zip(*body) for line in lines)
+        return "".join(self.written(lines, indent, gap) for lines in zip(*body))
+
+    def written(self, lines, indent, gap):
+        return "".join(f"{indent}{line}\n{gap}" for line in lines)
 
     def compound(self, context, indent, is_in_class):
         form, text = self.rng.choice(HEADERS), ""
@@ -122,8 +131,23 @@ class Recorder:
         return text
 
 
-def random_recording(rng):
-    text = Recorder(rng).block("", "")
+class NamingRecorder(Recorder):
+    """Most of its runs have a numbered variable for each round, in place of x, and values that only --names sees."""
+
+    def run(self, indent):
+        self.stem, self.value = self.rng.choice(["", "x", "x", *NAMES]), self.rng.choice(NAMED_VALUES)
+        return super().run(indent)
+
+    def written(self, lines, indent, gap):
+        if self.stem:
+            name = f"{self.stem}{self.rng.randrange(10**4)}"
+            lines = [re.sub(r"\bx\b", name, line) for line in ["x = f()", *lines]]
+        text = super().written(lines, indent, gap)
+        return re.sub("None|'#'|0o7|1_0|0b11|0XfF", lambda _: self.value.replace("?", str(self.rng.randrange(10))), text)
+
+
+def random_recording(rng, recorder=Recorder):
+    text = recorder(rng).block("", "")
     breaks = rng.choice([["\n"], ["\r\n"], ["\r"], ["\n", "\r\n"]])
     text = re.sub("\n", lambda _: rng.choice(breaks), text)
     return rng.choice(["", "\ufeff", "# coding: utf-8\n", "from __future__ import annotations\n"]) + text
@@ -178,18 +202,24 @@ def check_neighbors():
     assert result.stdout.count(WITNESS.encode()) <= 2 * len(pieces), "a run below some statement wasn't folded"
 
 
+def check_drawn(seed, recorder, *options):
+    recording = random_recording(random.Random(seed), recorder)
+    assert is_python(recording), f"seed {seed}: this test drew something that isn't Python"
+    Path("recording.py").write_bytes(recording.encode())
+    result = subprocess.run([os.environ["PROGRAM"], "recording.py", *options], capture_output=True)
+    assert (result.returncode, result.stderr) == (0, b""), f"seed {seed} {options}: {result.stderr}"
+    script = result.stdout.decode()
+    assert is_python(script), f"seed {seed} {options}: the script isn't Python"
+    assert script.count(WITNESS) * 9 == recording.count(WITNESS), f"seed {seed} {options}: a plain run wasn't folded"
+
+
 def main(count=100):
     check_counters()
     check_neighbors()
     for seed in range(count):
-        recording = random_recording(random.Random(seed))
-        assert is_python(recording), f"seed {seed}: this test drew something that isn't Python"
-        Path("recording.py").write_bytes(recording.encode())
-        result = subprocess.run([os.environ["PROGRAM"], "recording.py"], capture_output=True)
-        assert (result.returncode, result.stderr) == (0, b""), f"seed {seed}: {result.stderr}"
-        script = result.stdout.decode()
-        assert is_python(script), f"seed {seed}: the script isn't Python"
-        assert script.count(WITNESS) * 9 == recording.count(WITNESS), f"seed {seed}: a plain run wasn't folded"
+        check_drawn(seed, Recorder)
+    for seed in range(count // 5):
+        check_drawn(seed, NamingRecorder, "--names")
 
 
 if __name__ == "__main__":
