@@ -642,3 +642,11 @@ test "a long run is cut or grouped by its strings' wording, though their numbers
   expect calls_in(named(exports(at => if at % 2 == 0 { "tree" } else { "rock" })))
     == [tree, rock.replace("\{a}", "\{b}")]
 }
+
+test "a loop with many f-strings still keeps just those that pay" {
+  words = List.filled_by(40, at => "{Char(u8(97 + at / 26))}{Char(u8(97 + at % 26))}")
+  calls = words.map(word => "layer.set_{word}('{word} layer ?0')").join("\n")
+  expect named(rounds("document.select_layer('?1')\n{calls}", "1 2|7 5")).starts_with(
+    "for a, b in [('2', 1), ('5', 7)]:\n    document.select_layer(a)\n    layer.set_aa(f'aa"
+  )
+}

@@ -8,11 +8,19 @@ import ./render { Style }
 // The pieces of an f-string, which stand for all the strings that are written like it.
 type Pieces = List<Text>
 
+// Measuring a whole loop again for each f-string takes quadratic time, so with more than this many,
+// each is measured with its own line alone.
+const few_f_strings = 30
+
 pub fn whole_where_as_short(part: Part, style: Style) -> Part {
   claim result.size <= part.size
 
   found = Set.of(f_strings_in(part.code)).keys()
-  var choices: List<List<Pieces>> = found.map(pieces => [pieces])
+  var choices: List<List<Pieces>> = if found.size <= few_f_strings {
+    found.map(pieces => [pieces])
+  } else {
+    [routes_to_lines(part).flat_map(route => not_paying_at(part, route, style))]
+  }
 
   // Together they may spare the loop its counter.
   if found.size > 1 { choices.push(found) }
@@ -24,6 +32,23 @@ pub fn whole_where_as_short(part: Part, style: Style) -> Part {
   }
 
   best
+}
+
+fn routes_to_lines(part: Part) -> List<List<Size>> {
+  :rolled(period, run) = part.plan else return [[]]
+  var routes = List<List<Size>>()
+  for at, inner in run.value[..period] {
+    for route in routes_to_lines(inner) { routes.push([at] + route) }
+  }
+
+  routes
+}
+
+fn not_paying_at(part: Part, route: [Size], style: Style) -> List<Pieces> {
+  nest = parts.isolated(part, route, style) else return []
+  f_strings_in(nest.code).filter(pieces => {
+    made_whole(nest, Set.of([pieces]), style) is some(other) and other.size <= nest.size
+  })
 }
 
 // Returns none if the loop has no f-string.

@@ -8,3 +8,11 @@ for i in range(200):
     for j in range(200):
         canvas.dab(5 * j, 7 * i)
 END
+
+# With --names, 10,000 lines that each have a variable and a string of their own.
+awk 'BEGIN { for (n = 1; n <= 10000; n++) printf "layer%d = doc.add(\"frame_%04d\")\n", n, n }' > layers.py
+"$PROGRAM" layers.py --names -o folded.py
+diff - folded.py <<'END'
+for i in range(10000):
+    layer = doc.add(f"frame_{1 + i:04d}")
+END
