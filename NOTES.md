@@ -63,7 +63,7 @@ With `--names`:
   Strings stay whole if no one width of padding gives them all, as with `"7"` and `"07"`. The digit of
   `\8` or `\9` counts as an escape's, and a run of over 4,300 digits, which Python can't read, is just text.
 - A table of whole strings is used if the loop is then as short. Within one outermost loop, strings that
-  are written alike are judged together.
+  are written alike are judged together. If it has over 30 kinds, each is judged by its own line alone.
 - A constant is written on one line, and may follow a sign. It isn't one if the recording sets or deletes a
   variable that's named as any of its parts, or an attribute of any object that's named as a part after a
   dot, or as its only part. Parameters, `def`, `class`, `global`, and `setattr` or `delattr` with a plain
@@ -72,4 +72,4 @@ With `--names`:
   keyword, a string or a comment with the same spelling doesn't mention it.
 - A merged variable's name is taken if I use it, if it's a keyword or a builtin, or if it went to an earlier
   variable of that loop, or of one inside or around it. Loops side by side may use the same name. Counters and
-  tables' variables give way to it.
+  tables' variables give way to it. The column for `size1 = 5` is named after `size`.
