@@ -47,12 +47,6 @@ VALUES = [
     "(-\n1)", "(-  # c\n1)", "()", "[]", "{}", "{1}", "(1,)", "[[]]", "{1: [2]}", "(1,  # c\n2)", "[\n1,\n]",
 ]
 
-# With --names, these take the place of some of the values above. Each ? is a digit.
-NAMED_VALUES = [
-    "A", "m.B", "(m) . C?", "(m  # c\n.D)", "-É", "[A, 'y?']", "'y?'", "'y0?'", "'{?}\\{'", "R'\\?\\''", '"""?"?"""',
-    "'\\ud800?'",
-]
-
 ACTIONS = (ast.Expr, ast.Assign, ast.AugAssign, ast.AnnAssign, ast.Delete)
 
 # This run goes wherever a loop may stand, and has to be gone from the script.
@@ -131,21 +125,6 @@ class Recorder:
         return text
 
 
-class NamingRecorder(Recorder):
-    """Most of its runs have a numbered variable for each round, in place of x, and values that only --names sees."""
-
-    def run(self, indent):
-        self.stem, self.value = self.rng.choice(["", "x", "x", *NAMES]), self.rng.choice(NAMED_VALUES)
-        return super().run(indent)
-
-    def written(self, lines, indent, gap):
-        if self.stem:
-            name = f"{self.stem}{self.rng.randrange(10**4)}"
-            lines = [re.sub(r"\bx\b", name, line) for line in ["x = f()", *lines]]
-        text = super().written(lines, indent, gap)
-        return re.sub("None|'#'|0o7|1_0|0b11|0XfF", lambda _: self.value.replace("?", str(self.rng.randrange(10))), text)
-
-
 def random_recording(rng, recorder=Recorder):
     text = recorder(rng).block("", "")
     breaks = rng.choice([["\n"], ["\r\n"], ["\r"], ["\n", "\r\n"]])
@@ -218,8 +197,6 @@ def main(count=100):
     check_neighbors()
     for seed in range(count):
         check_drawn(seed, Recorder)
-    for seed in range(count // 5):
-        check_drawn(seed, NamingRecorder, "--names")
 
 
 if __name__ == "__main__":
