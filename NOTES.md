@@ -1,24 +1,25 @@
 # Notes
 
 ## Open questions about the spec
-- Is `x1, y1 = f()` a plain assignment? With `--names` it's taken for one, as is `a1 = b1 = f()`.
-  `+=`, `:=` and an assignment with an annotation aren't.
-- Should a numbered variable merge if a lambda, a generator, an f-string or an annotation mentions it?
-  It keeps its name, though it's only in its own round. Those may read it after the round, or show its name.
+- May the comments of `--mark` make a run or the script longer? The ticket doesn't lift rules 3 and 8, so
+  they count as text. A short run, such as three of `layer.blur(2)`, then stays as recorded, though it folds
+  without the option. If they shouldn't count, `--mark` could always give the very same loops.
 
 ## Rules that must always hold
 1. The folded script makes exactly the calls that I recorded, with the same arguments, in the same
    order, and every string is the same to the character.
 2. A value becomes a counter only if every step fits exactly.
-3. Folding never makes a run, or my script, longer.
+3. Folding never makes a run, or my script, longer. That includes the comments of `--mark`.
 4. Where foldings compete for the same lines, I get the ones that save the most text, of those that
    the search tries.
 5. Whatever isn't folded stays as I wrote it, and no loop takes over a name that I use. All that's
-   ever added outside a loop is one `from builtins import` line.
+   ever added outside a loop is one `from builtins import` line, and with `--mark` one comment above each
+   outermost new loop.
 6. My recording is never run or overwritten.
 7. A variable that I mention outside its round is never renamed, and has its recorded value wherever
    it's read.
 8. The script with `--names` is never longer than the script without it.
+9. Each comment that `--mark` adds gives exactly the recorded lines that its loop replaces.
 
 ## Other rules
 - A recording has to be UTF-8, and is read as that. Its byte-order mark, `#!` line and coding line stay
@@ -68,8 +69,18 @@ With `--names`:
   variable that's named as any of its parts, or an attribute of any object that's named as a part after a
   dot, or as its only part. Parameters, `def`, `class`, `global`, and `setattr` or `delattr` with a plain
   string count as setting.
+- Unpacking (`x1, y1 = f()`) and chained `=` are plain assignments. `+=`, `:=` and an assignment with an
+  annotation aren't. A variable that a lambda, a generator, an f-string or an annotation mentions keeps its name.
 - A numbered variable ends in at least one digit, so `layer` doesn't merge with `layer2`. An attribute, a
   keyword, a string or a comment with the same spelling doesn't mention it.
 - A merged variable's name is taken if I use it, if it's a keyword or a builtin, or if it went to an earlier
   variable of that loop, or of one inside or around it. Loops side by side may use the same name. Counters and
   tables' variables give way to it. The column for `size1 = 5` is named after `size`.
+
+With `--mark`:
+- LF, CR LF and a lone CR each end a line, as they do for Python. A form feed or U+2028 doesn't.
+- Loops compete by their own text, without the comments, so that they're the ones I get without the option.
+  One that saves no more than its comment's line takes is then left out, and its run stays as recorded.
+- The comments count when the script is compared with the recording, for an added import, and when the
+  script with `--names` is compared with the one without it.
+- A `# Recorded lines` comment that's already in the recording is one of mine, and isn't renumbered.
