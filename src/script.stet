@@ -12,7 +12,9 @@ import ./unroller { Unroller }
 pub data UnrollsDifferently {}
 
 pub fn fold(source: Str, with_names: Bool = false) -> Text {
-  claim if succeeds { Unroller.compare(result, source, with_names) returned :same }
+  claim if succeeds {
+    Unroller.compare(result, source, with_names, false) returned :same
+  }
 
   // The script is shorter than the recording, or else is the recording.
   claim if succeeds { result.size < source.size or result == source }
@@ -49,7 +51,7 @@ pub fn fold(source: Str, with_names: Bool = false) -> Text {
     if named.size < folded.size { folded = named }
   }
 
-  if Unroller.compare(folded, source, with_names) is not :same { fail UnrollsDifferently {} }
+  if Unroller.compare(folded, source, with_names, false) is not :same { fail UnrollsDifferently {} }
   folded
 }
 

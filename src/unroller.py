@@ -43,7 +43,7 @@ class UnsafeLoop(Exception):
     """Running a loop might not do the same as writing its values in place of its variables."""
 
 
-def compare(script, recording, with_names):
+def compare(script, recording, with_names, with_marks):
     try:
         folded = ast.parse(script.removeprefix(BYTE_ORDER_MARK))
     except SyntaxError:
@@ -72,7 +72,7 @@ def compare(script, recording, with_names):
             return Verdict.calls_differ
     except UnsafeLoop:
         return Verdict.calls_differ
-    return Verdict.same if keeps_text(new_layout, old_layout) else Verdict.text_differs
+    return Verdict.same if keeps_text(new_layout, old_layout, with_marks) else Verdict.text_differs
 
 
 def without_line(script, node, recording):
@@ -482,6 +482,11 @@ class Layout:
         text = b"".join(self.rows[start:end])
         return comments_in(text) if b"#" in text else ()
 
+    def comment_for(self, loop, run_start, run_end):
+        """The row that --mark has to put above a loop that replaces these recorded rows."""
+        indent = self.rows[loop.start][: self.indent(loop.start)]
+        return b"%b# Recorded lines %d-%d%b" % (indent, run_start + 1, run_end, self.line_break(loop.start))
+
     def unrolled(self, loop, end, counts):
         """Yields the first row of each line that the loop goes through, and returns the row after it."""
         for _ in range(next(counts[loop])):
@@ -502,16 +507,16 @@ def comments_in(line):
     return tuple(token.string.rstrip() for token in tokens if token.type == tokenize.COMMENT)
 
 
-def keeps_text(script, recording):
+def keeps_text(script, recording, with_marks):
     """Whether each row outside the new loops is as recorded, and the loops have their runs' comments."""
     row = recorded_row = 0
     while row < len(script.rows):
-        if row in script.loops:
-            ends = match_loop(script, script.loops[row], recording, recorded_row)
-            if ends is None:
+        if loop := script.loops.get(row + 1 if with_marks else row):
+            ends = match_loop(script, loop, recording, recorded_row)
+            if ends is None or (with_marks and script.rows[row] != script.comment_for(loop, recorded_row, ends[1])):
                 return False
             row, recorded_row = ends
-        elif recording.rows[recorded_row : recorded_row + 1] == [script.rows[row]]:
+        elif row not in script.loops and recording.rows[recorded_row : recorded_row + 1] == [script.rows[row]]:
             row, recorded_row = row + 1, recorded_row + 1
         else:
             return False

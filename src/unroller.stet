@@ -9,6 +9,8 @@ pub type Verdict =
 
 pub port Unroller {
   // Unrolls the script's new loops, and compares the result with the recording. The loops may only
-  // do what --names allows if it was given.
-  compare(script: Str, recording: Str, with_names: Bool) readonly -> Verdict fails glue.LibraryError
+  // do what --names allows if it was given. With --mark, each outermost one has to be right below a
+  // comment that gives its recorded lines.
+  compare(script: Str, recording: Str, with_names: Bool, with_marks: Bool) readonly -> Verdict
+    fails glue.LibraryError
 }

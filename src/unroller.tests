@@ -1,5 +1,5 @@
 fn unrolls(script: Str, recording: Str) -> Bool {
-  Unroller.compare(script, recording, false) is not :calls_differ
+  Unroller.compare(script, recording, false, false) is not :calls_differ
 }
 
 test "counters, tables and inner loops are unrolled" {
@@ -51,7 +51,7 @@ test "a loop over the recording's own range is refused" {
 fn compare_lines(script: Str, recording: Str) -> Verdict? {
   looped = script.replace("LOOP", "for i in range(2):\n f(i)").replace("|", "\n")
   recorded = recording.replace("LOOP", "f(0)\nf(1)").replace("|", "\n")
-  Unroller.compare(looped, recorded, false) catch glue.LibraryError { .. } { return none }
+  Unroller.compare(looped, recorded, false, false) catch glue.LibraryError { .. } { return none }
 }
 
 test "a new import makes range safe for the loops below it" {
@@ -168,22 +168,23 @@ test "an unfolded line has to stay as it was written" {
 
   folded = "for i in range(2):\n  f(i)\n"
   recording = around + "f(0)\nf(1)\n" + around
-  expect Unroller.compare(around + folded + around, recording, false) == :same
-  expect Unroller.compare(around.replace(from, to) + folded + around, recording, false)
+  expect Unroller.compare(around + folded + around, recording, false, false) == :same
+  expect Unroller.compare(around.replace(from, to) + folded + around, recording, false, false)
     == :text_differs
-  expect Unroller.compare(around + folded + around.replace(from, to), recording, false)
+  expect Unroller.compare(around + folded + around.replace(from, to), recording, false, false)
     == :text_differs
 }
 
 test "so do a byte-order mark, a blank line before a run and the line break after it" {
   recording = each("\u{feff}f(0)\nf(1)", "\nf(0)\nf(1)", "f(0)\nf(1)\n")
-  expect Unroller.compare("for i in range(2):\n  f(i)", recording, false) == :text_differs
+  expect Unroller.compare("for i in range(2):\n  f(i)", recording, false, false) == :text_differs
 }
 
 test "a comment in a run can't be lost, added, changed or moved" {
   script = "for i in range(2):\n  # Dab\n  f(i, '#')  # soft\n  # Done\n"
   second = "# Dab\nf(1, '#')  # soft\n# Done\n"
-  expect Unroller.compare(script, "# Dab\n\nf(0, '#')  # soft\n# Done\n\n" + second, false) == :same
+  expect Unroller.compare(script, "# Dab\n\nf(0, '#')  # soft\n# Done\n\n" + second, false, false)
+    == :same
 
   first = each(
     "f(0, '#')  # soft\n# Done\n",
@@ -195,33 +196,34 @@ test "a comment in a run can't be lost, added, changed or moved" {
     "# Done\nf(0, '#')  # soft\n# Dab\n",
     "# Dab\n# Done\nf(0, '#')  # soft\n",
   )
-  expect Unroller.compare(script, first + second, false) == :text_differs
+  expect Unroller.compare(script, first + second, false, false) == :text_differs
 }
 
 test "a comment belongs to the loop that repeats it" {
   inner = "for count in [2, 3]:\n  for _ in range(count):\n    f()\n"
-  expect Unroller.compare(inner + "    # c\n", "f()\n# c\n".repeat(5), false) == :same
-  expect Unroller.compare(inner + "  # c\n", "f()\nf()\n# c\nf()\nf()\nf()\n# c\n", false) == :same
-  expect Unroller.compare(inner + "  # c\n", "f()\n".repeat(5) + "  # c\n", false) == :same
-  expect Unroller.compare(inner + "  # c\n", "f()\n# c\n".repeat(5), false) == :text_differs
+  expect Unroller.compare(inner + "    # c\n", "f()\n# c\n".repeat(5), false, false) == :same
+  expect Unroller.compare(inner + "  # c\n", "f()\nf()\n# c\nf()\nf()\nf()\n# c\n", false, false)
+    == :same
+  expect Unroller.compare(inner + "  # c\n", "f()\n".repeat(5) + "  # c\n", false, false) == :same
+  expect Unroller.compare(inner + "  # c\n", "f()\n# c\n".repeat(5), false, false) == :text_differs
 }
 
 test "a comment inside a value has to go into the table with it" {
   recording = "f([1,  # x\n])\nf([])\n"
-  expect Unroller.compare("for a in [[1,  # x\n], []]:\n  f(a)\n", recording, false) == :same
-  expect Unroller.compare("for a in [[1], []]:\n  f(a)\n", recording, false) == :text_differs
+  expect Unroller.compare("for a in [[1,  # x\n], []]:\n  f(a)\n", recording, false, false) == :same
+  expect Unroller.compare("for a in [[1], []]:\n  f(a)\n", recording, false, false) == :text_differs
 }
 
 test "a script has to ask for the recording's interpreter and encoding" {
   (top, comment) = each(("", "#!python"), ("", "# coding: latin-1"), ("\n", "# vim: coding=mbcs"))
   script = "{top}for _ in range(2):\n  {comment}\n  f()\n"
   recording = top + "{comment}\nf()\n".repeat(2)
-  expect Unroller.compare(script, recording, false) == :calls_differ
-  expect Unroller.compare("g()\n" + script, "g()\n" + recording, false) == :same
+  expect Unroller.compare(script, recording, false, false) == :calls_differ
+  expect Unroller.compare("g()\n" + script, "g()\n" + recording, false, false) == :same
 }
 
 fn unrolls_with_names(script: Str, recording: Str) -> Bool {
-  Unroller.compare(script, recording, true) is not :calls_differ
+  Unroller.compare(script, recording, true, false) is not :calls_differ
 }
 
 test "a table may hold named constants, but only with --names" {
@@ -320,4 +322,45 @@ test "its new name is its own, and comes from the old one" {
     ("for _ in range(1): x_2 = f()", "x = f()"),
   )
   expect not unrolls_with_names(script, recording)
+}
+
+fn compare_marked(script: Str, recording: Str) -> Verdict {
+  Unroller.compare(script, recording, false, true)
+}
+
+const two_rounds = "def m():\n\n  # a\n  f(0)\n  # b\n\n  # a\n  f(\n1)\n  # b\n\n  g()\n"
+
+fn rounds_below(comment: Str) -> Text {
+  "def m():\n\n{comment}  for i in range(2):\n    # a\n    f(i)\n    # b\n\n  g()\n"
+}
+
+test "with --mark, a loop's comment has to give exactly its recorded lines" {
+  (first, last) = (each(2..=4), each(9..=11))
+  verdict: Verdict = if first == 3 and last == 10 { :same } else { :text_differs }
+  expect compare_marked(rounds_below("  # Recorded lines {first}-{last}\n"), two_rounds) == verdict
+}
+
+test "it has to be there once, right above the loop, with the loop's indent and line break" {
+  comment =
+    each("", "?\n", "  ?\r\n", "  ?\n\n", "  ?\n  ?\n").replace("?", "# Recorded lines 3-10")
+  expect compare_marked(rounds_below(comment), two_rounds) == :text_differs
+}
+
+test "no such comment is allowed without the option, on an inner loop or on a recorded one" {
+  expect Unroller.compare(rounds_below("  # Recorded lines 3-10\n"), two_rounds, false, false)
+    == :text_differs
+
+  nest = "# Recorded lines 1-4\nfor i in range(2):\n?  for j in range(2):\n    f()\n"
+  expect compare_marked(nest.replace("?", ""), "f()\n".repeat(4)) == :same
+  expect compare_marked(nest.replace("?", "  # Recorded lines 1-2\n"), "f()\n".repeat(4))
+    == :text_differs
+
+  recorded = "for x in xs:\n  f(x)\n"
+  expect compare_marked("# Recorded lines 1-2\n" + recorded, recorded) == :text_differs
+}
+
+test "a recorded comment can't stand in for it" {
+  (comment, script) = ("# Recorded lines 2-3\n", "for i in range(2):\n  f(i)\n")
+  expect compare_marked(comment + comment + script, comment + "f(0)\nf(1)\n") == :same
+  expect compare_marked(comment + script, comment + "f(0)\nf(1)\n") == :text_differs
 }
