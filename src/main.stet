@@ -1,4 +1,4 @@
-// macrofold RECORDING [--names] [-o FILE]
+// macrofold RECORDING [--names] [--mark] [-o FILE]
 import cli
 import glue
 import io
@@ -11,6 +11,7 @@ data Options {
   recording: cli.File,
   out: cli.File?,  // write the script here, and not to standard output
   names: Bool,     // let rounds differ in numbered text, named constants and numbered variables
+  mark: Bool,      // say above each new loop which recorded lines it replaces
 }
 
 Options is cli.Cli { recording as "RECORDING", out as "-o --out FILE" }
@@ -28,7 +29,9 @@ fn destination(out: Path?) -> Path { out else "/dev/stdout" }
 fn run(options: Options) {
   // What's written is what folding made of the text that was read.
   claim before write(_, text) {
-    any io.read_text(_, _) returned source { script.fold(source, options.names) returned text }
+    any io.read_text(_, _) returned source {
+      script.fold(source, options.names, options.mark) returned text
+    }
   }
 
   // It never goes to the file that was read, unless that's the terminal.
@@ -43,7 +46,7 @@ fn run(options: Options) {
   out = options.out?.path()
   is_shown = out is none and Terminal.is_terminal(:output)
   if not is_shown and io.is_same_file(path, destination(out)) { fail WouldOverwrite {} }
-  write(out, script.fold(io.read_text(path), options.names))
+  write(out, script.fold(io.read_text(path), options.names, options.mark))
 }
 
 fn main() -> u8 {

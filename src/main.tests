@@ -72,3 +72,16 @@ test "--names may come before or after the recording" with scenarios {
     }
   })
 }
+
+test "--mark works with -o, and with --names" with scenarios {
+  with_tool(() => {
+    write_file("adds.py", List.filled_by(4, at => "layer{at} = doc.add_layer()\n").join(""))
+    expect run_command("adds.py --mark --names -o out.py") == CommandResult {}
+    expect read_file("out.py")
+      == "# Recorded lines 1-4\nfor _ in range(4):\n    layer = doc.add_layer()\n"
+
+    write_file("blurs.py", blurs.repeat(4))
+    expect run_command("--mark blurs.py")
+      == CommandResult { stdout: "# Recorded lines 1-12\n" + blur_loop.replace("3", "12") }
+  })
+}

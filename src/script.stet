@@ -1,5 +1,6 @@
 // Turns a recording into a folded script, by replacing runs of its text with loops.
 import ./code { Code }
+import ./line_numbers
 import ./parts { Part }
 import ./recording { Parser, Recording, Section }
 import ./render { Style }
@@ -11,9 +12,9 @@ import ./unroller { Unroller }
 // Only a bug in this program can cause this.
 pub data UnrollsDifferently {}
 
-pub fn fold(source: Str, with_names: Bool = false) -> Text {
+pub fn fold(source: Str, with_names: Bool = false, with_marks: Bool = false) -> Text {
   claim if succeeds {
-    Unroller.compare(result, source, with_names, false) returned :same
+    Unroller.compare(result, source, with_names, with_marks) returned :same
   }
 
   // The script is shorter than the recording, or else is the recording.
@@ -32,7 +33,7 @@ pub fn fold(source: Str, with_names: Bool = false) -> Text {
   // With --names, the script is shorter than the one without it, or else is that one.
   claim if succeeds {
     any Parser.parse(_, _) returned parsed {
-      plain = script_of(source, parsed, plain_foldings(parsed))
+      plain = script_of(source, parsed, plain_foldings(parsed), with_marks)
       result == plain or (with_names and result.size < plain.size)
     }
   }
@@ -44,14 +45,17 @@ pub fn fold(source: Str, with_names: Bool = false) -> Text {
 
   parsed = Parser.parse(source, with_names)
   plain = plain_foldings(parsed)
-  var folded = script_of(source, parsed, plain)
+  var folded = script_of(source, parsed, plain, with_marks)
   if with_names {
-    // Shorter loops may need a longer import.
-    named = script_of(source, parsed, named_foldings(parsed, plain))
+    // Shorter loops may need a longer import, or more comments.
+    named = script_of(source, parsed, named_foldings(parsed, plain), with_marks)
     if named.size < folded.size { folded = named }
   }
 
-  if Unroller.compare(folded, source, with_names, false) is not :same { fail UnrollsDifferently {} }
+  if Unroller.compare(folded, source, with_names, with_marks) is not :same {
+    fail UnrollsDifferently {}
+  }
+
   folded
 }
 
@@ -92,13 +96,13 @@ fn differ_in_names(named_lines: [Code], section: Section) -> Bool {
     or strings.any_differ_in_numbers(named_lines)
 }
 
-fn script_of(source: Str, parsed: Recording, foldings: [Folded]) -> Text {
+fn script_of(source: Str, parsed: Recording, foldings: [Folded], with_marks: Bool) -> Text {
   claim result.size < source.size or result == source
   claim any changes: [Replacement] {
     result.bytes == spliced(source.bytes, changes) and are_allowed(changes, parsed)
   }
 
-  folded = splice(source, changes_to(parsed, foldings))
+  folded = splice(source, changes_to(source, parsed, foldings, with_marks))
 
   // The import may cost more than the loops save.
   if folded.size < source.size { folded } else { splice(source, []) }
@@ -154,10 +158,15 @@ spec fn spliced(source: [u8], replacements: [Replacement]) -> [u8] {
 }
 
 // The loops, and the import that those below it need, in order.
-fn changes_to(parsed: Recording, foldings: [Folded]) -> List<Replacement> {
+fn changes_to(
+  source: Str,
+  parsed: Recording,
+  foldings: [Folded],
+  with_marks: Bool,
+) -> List<Replacement> {
   claim are_allowed(result, parsed)
 
-  loops = loops_in(parsed, foldings)
+  loops = loops_in(source, parsed, foldings, with_marks)
   var changes = loops.map(each => each.replacement)
   at = parsed.import_at else return changes
   first_below = changes.find_where(each => each.start >= at) else return changes
@@ -178,15 +187,33 @@ fn any_calls(loops: [Loop], builtin: Str) -> Bool {
   loops.any(each => render.calls(each.code, builtin))
 }
 
-fn loops_in(parsed: Recording, foldings: [Folded]) -> List<Loop> {
+fn loops_in(source: Str, parsed: Recording, foldings: [Folded], with_marks: Bool) -> List<Loop> {
   claim every each in result { is_loop(each.replacement, parsed) }
 
+  numbers = if with_marks { line_numbers.of(source) } else { List<Int>() }
   var loops = List<Loop>()
-  for at, section in parsed.sections { loops.append(loops_in_section(section, foldings[at])) }
+  for at, section in parsed.sections {
+    for each in loops_in_section(section, foldings[at]) {
+      loops.push(
+        if with_marks { marked(each, numbers, parsed.line_break, section.indent) } else { each }
+      )
+    }
+  }
 
-  // The search takes all line breaks to be one size, which a file with LF and CR LF doesn't have.
+  // The search leaves out the comments of --mark. It also takes all line breaks to be one size,
+  // which a file with LF and CR LF doesn't have.
   loops.retain(each => each.replacement.text.size < each.replacement.end - each.replacement.start)
   loops
+}
+
+// The comment takes the indent that's before the run, so the loop needs another.
+fn marked(plain: Loop, numbers: [Int], line_break: Str, indent: Str) -> Loop {
+  Replacement { start, end, text } = plain.replacement
+  comment = "# Recorded lines {numbers[start]}-{numbers[end]}"
+  Loop {
+    ..plain,
+    replacement: Replacement { start, end, text: comment + line_break + indent + text },
+  }
 }
 
 fn loops_in_section(section: Section, folded: Folded) -> List<Loop> {
