@@ -273,4 +273,5 @@ def main(count=60):
     assert folded_size < recorded_size / 2, f"{recorded_size} bytes only shrank to {folded_size}"
 
 
-main(*map(int, sys.argv[1:]))
+if __name__ == "__main__":
+    main(*map(int, sys.argv[1:]))
