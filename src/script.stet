@@ -21,11 +21,13 @@ pub fn fold(source: Str, with_names: Bool = false, with_marks: Bool = false) -> 
   claim if succeeds { result.size < source.size or result == source }
 
   // It's the recording with some runs replaced, each by shorter text, and maybe one import added.
-  // Every other byte is kept.
+  // Every other byte is kept. With --mark, each run's new text begins by giving the run's lines.
   claim if succeeds {
     any Parser.parse(_, _) returned parsed {
       any changes: [Replacement] {
-        result.bytes == spliced(source.bytes, changes) and are_allowed(changes, parsed)
+        result.bytes == spliced(source.bytes, changes)
+          and are_allowed(changes, parsed)
+          and if with_marks { are_marked(changes, source, parsed) }
       }
     }
   }
@@ -99,7 +101,9 @@ fn differ_in_names(named_lines: [Code], section: Section) -> Bool {
 fn script_of(source: Str, parsed: Recording, foldings: [Folded], with_marks: Bool) -> Text {
   claim result.size < source.size or result == source
   claim any changes: [Replacement] {
-    result.bytes == spliced(source.bytes, changes) and are_allowed(changes, parsed)
+    result.bytes == spliced(source.bytes, changes)
+      and are_allowed(changes, parsed)
+      and if with_marks { are_marked(changes, source, parsed) }
   }
 
   folded = splice(source, changes_to(source, parsed, foldings, with_marks))
@@ -148,6 +152,25 @@ spec fn are_allowed(changes: [Replacement], parsed: Recording) -> Bool {
   }
 }
 
+// It begins with a line that gives the first and last lines that it replaces, and then the indent.
+spec fn is_marked(change: Replacement, source: Str, parsed: Recording) -> Bool {
+  first = line_numbers.line_at(source.bytes, change.start)
+  last = line_numbers.line_at(source.bytes, change.end)
+  any section in parsed.sections {
+    is_within(change, section)
+      and change.text.starts_with(
+        "# Recorded lines {first}-{last}" + parsed.line_break + section.indent
+      )
+  }
+}
+
+// The import is the only change that replaces nothing.
+spec fn are_marked(changes: [Replacement], source: Str, parsed: Recording) -> Bool {
+  every change in changes {
+    change.start == change.end or is_marked(change, source, parsed)
+  }
+}
+
 // Works from the end, so that no replacement moves the bytes of the next.
 spec fn spliced(source: [u8], replacements: [Replacement]) -> [u8] {
   last = replacements.last() else return source
@@ -165,6 +188,7 @@ fn changes_to(
   with_marks: Bool,
 ) -> List<Replacement> {
   claim are_allowed(result, parsed)
+  claim if with_marks { are_marked(result, source, parsed) }
 
   loops = loops_in(source, parsed, foldings, with_marks)
   var changes = loops.map(each => each.replacement)
@@ -189,6 +213,9 @@ fn any_calls(loops: [Loop], builtin: Str) -> Bool {
 
 fn loops_in(source: Str, parsed: Recording, foldings: [Folded], with_marks: Bool) -> List<Loop> {
   claim every each in result { is_loop(each.replacement, parsed) }
+  claim every each in result {
+    if with_marks { is_marked(each.replacement, source, parsed) }
+  }
 
   numbers = if with_marks { line_numbers.of(source) } else { List<Int>() }
   var loops = List<Loop>()
