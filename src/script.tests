@@ -753,6 +753,11 @@ test "each kind of line break counts once, and nothing else does" {
   expect with_mark(top + undos) == "{top}# Recorded lines 1-9\n{undo_loop}"
 }
 
+test "the comment has the loop's line break, though a value in the table has another" {
+  source = "g()\n" + rounds("canvas.draw_path(?0)", "[1,CR2]|[3]|[4]|[5]").replace("CR", "\r")
+  expect with_mark(source).starts_with("g()\n# Recorded lines 2-6\nfor a in [[1,\r2], ")
+}
+
 test "a comment from an earlier run is kept like any other" {
   earlier = "# Recorded lines 1-9\n"
   expect with_mark(earlier + undos) == "{earlier}# Recorded lines 2-10\n{undo_loop}"

@@ -485,7 +485,8 @@ class Layout:
     def comment_for(self, loop, run_start, run_end):
         """The row that --mark has to put above a loop that replaces these recorded rows."""
         indent = self.rows[loop.start][: self.indent(loop.start)]
-        return b"%b# Recorded lines %d-%d%b" % (indent, run_start + 1, run_end, self.line_break(loop.start))
+        line_break = self.line_break(loop.body_start - 1)  # An earlier row may end inside a recorded value.
+        return b"%b# Recorded lines %d-%d%b" % (indent, run_start + 1, run_end, line_break)
 
     def unrolled(self, loop, end, counts):
         """Yields the first row of each line that the loop goes through, and returns the row after it."""
