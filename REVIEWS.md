@@ -60,3 +60,76 @@ README.md or NOTES.md allows each of these. I ran them all, and none of the firs
    larger miss than any in README.md's table.
 6. **The shell can still spoil the recording.** `cat in.py | macrofold /dev/stdin -o in.py` replaces it with the
    script, and exits with 0. `macrofold in.py >> in.py 2>&1` is refused, but adds the refusal to in.py.
+
+## 2027-01-08, a second look, of c5a9d77
+I found two more bugs. Neither changes a call or loses a recording. I didn't retry those above.
+
+Tried, with nothing else found:
+- All 1,790 files of Python's standard library, with `--names`, and half of them with `--mark` too. Ten were
+  rightly refused, as not UTF-8 or not Python 3.
+- 5,950 nests made of statements from Python's own tests, with changing numbers, strings, constants and variables,
+  and with lines dropped or added. None was refused. I left the comparing of their calls to the program's check.
+- 30 large patterns of known shape, such as bricks, triangles, grids five deep and grids with a hole.
+- Some 45 long or wide recordings, such as embedded images, SVG paths, animations, dithering and chains of calls.
+  A list of a million pixels took 32 s.
+- The surroundings: an `ast.py` in the working folder, `PYTHONHOME` and `PYTHONPATH`, an empty environment, odd
+  file names, a named pipe, a recording cut short, twelve runs with one output, and being killed while busy.
+
+### Bugs
+**1. One shape that's dragged across the canvas takes minutes to fold.** Input: the 1,000 lines (1.2 MB) that
+this prints, with no option. It's a ring of 100 points that moves in a straight line.
+
+```python
+from math import cos, sin, tau
+ring = [(100 + 90 * cos(tau * k / 100), 100 + 90 * sin(tau * k / 100)) for k in range(100)]
+for t in range(1000):
+    points = [(round(x + 0.382 * t), round(y + 0.618 * t)) for x, y in ring]
+    print(f"canvas.polygon({points})")
+```
+
+Right: seconds. The same lines, shuffled, take 17 s. README.md gives a thousand lines under a second as a rule,
+and warns only of nests and of different calls that take turns. This is one call, unlike the dashed lines above.
+
+Seen: 117 s, and 167 s beside other work. A star of just ten points, moved in the same way, takes 17 s.
+
+It's worse with `--names` if the points are in a string, as with this for the last line above:
+
+```python
+    print('layer.add_path("M ' + " L ".join(f"{x},{y}" for x, y in points) + ' Z")')
+```
+
+Right: README.md says that `--names` "takes up to twice as long", and this takes 0.3 s without it. Shuffled, it
+takes 5 s with it.
+
+Seen: 161 s, which is over 500 times as long. Its first 100 lines alone take 12 s.
+
+**2. A table's row isn't wrapped if it holds an inner loop's table.** This is minor. Input: the 65 lines that this
+prints, with no option.
+
+```python
+for r, name in enumerate(["sky", "hills", "trees", "river", "rocks"]):
+    print(f'doc.add_paint_layer("Background {name}", tip="brushes/{name}_soft_round.png", paper="textures/{name}_cold_press.png")')
+    for j in range(12):
+        print(f"canvas.dab({(r + j) ** 3 % 97})")
+```
+
+Right: NOTES.md says "Tables wrap at 88 columns", and no cell here is over 50 wide.
+
+Seen: the new table has four rows of 137 to 140 columns, which is wider than any recorded line.
+
+### For the owner to decide
+I ran each of these, and none gives a warning.
+
+1. **A folded set can list its items in another order.** Twelve of `paint({0, 4, 8})`, `paint({1, 5, 9})` and so on
+   give `paint({i, 4 + i, 8 + i})`. The sets are equal, but a tool that goes through the fourth got 11, 3, 7 from
+   the script, and 3, 11, 7 from the recording. Four of the twelve differed. This needs no option, and neither
+   README.md nor NOTES.md mentions it.
+2. **With `--names`, a variable that's named in a string is lost.** Take `layer1 = add("L 1")` and then
+   `button(command="hide(layer1)")`, for five layers. The strings keep `layer1` to `layer5`, but the variable is now
+   `layer`. In a tool that runs such a string on a click, that gave a NameError. README.md's assumptions allow it.
+3. **With `--names`, a constant is read even where the recording guards it.** Five lines such as
+   `set_blend(Blend.VIVID if hasattr(Blend, "VIVID") else Blend.NORMAL)` make five calls in a tool that has no
+   `VIVID`. The script makes none, and stops with an AttributeError. README.md's assumptions allow this too.
+4. **The output is compared with the recording only before the folding.** During `macrofold in.py -o out.py`,
+   `mv in.py out.py` or `ln -s in.py out.py` gets the recording replaced by the script, with exit code 0, against
+   rule 6. It's unlikely, though a fold can last for minutes.
