@@ -1,4 +1,8 @@
-import server/scenarios { CommandResult, read_file, run_command, write_file }
+import file_details
+import io
+import sim
+import server/scenarios { CommandResult, main_host, read_file, run_command, write_file }
+import ./unroller { Unroller }
 
 const blurs = "layer.blur(2)\nlayer.blur(2)\nlayer.blur(2)\n"
 const blur_loop = "for _ in range(3):\n    layer.blur(2)\n"
@@ -20,6 +24,48 @@ test "the recording isn't overwritten" with scenarios {
     expect run_command("in.py -o ./in.py")
       == CommandResult { exit_code: 2, stderr: "macrofold: --out would overwrite the recording\n" }
     expect read_file("in.py") == blurs
+  })
+}
+
+const most_file_operations = 30
+
+// Runs the command again and again, pausing it at a later file operation each time, until that's
+// the first one after the folding. There `meanwhile` runs.
+fn run_with_change_after_folding(command: Str, meanwhile: fn()) -> CommandResult {
+  for operation in 1..=most_file_operations {
+    folds = Unroller.compare.calls.size
+    (result, has_changed) = sim.pause_at_file_operation(
+      operation,
+      1m,
+      () => run_command(command),
+      _ => {
+        has_folded = Unroller.compare.calls.size > folds
+        if has_folded { meanwhile() }
+        has_folded
+      },
+    )
+
+    if has_changed == true { return result }
+  }
+
+  panic("the command folds before it ends")
+}
+
+test "nor is it if it's moved or linked to the output during the folding" with scenarios {
+  with_tool(() => {
+    is_moved = each(true, false)
+    result = run_with_change_after_folding("in.py -o out.py", () => main_host().run_function(() => {
+      io.remove("out.py")
+      if is_moved {
+        io.rename("in.py", "out.py")
+      } else {
+        file_details.make_symlink("in.py", "out.py")
+      }
+    }))
+
+    expect result
+      == CommandResult { exit_code: 2, stderr: "macrofold: --out would overwrite the recording\n" }
+    expect read_file(if is_moved { "out.py" } else { "in.py" }) == blurs
   })
 }
 
