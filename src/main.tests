@@ -51,21 +51,73 @@ fn run_with_change_after_folding(command: Str, meanwhile: fn()) -> CommandResult
   panic("the command folds before it ends")
 }
 
-test "nor is it if it's moved or linked to the output during the folding" with scenarios {
-  with_tool(() => {
-    is_moved = each(true, false)
-    result = run_with_change_after_folding("in.py -o out.py", () => main_host().run_function(() => {
-      io.remove("out.py")
-      if is_moved {
-        io.rename("in.py", "out.py")
-      } else {
+// The ways in which in.py can come to be at out.py.
+type Move = renamed | linked | hard_linked | renamed_and_linked | resaved_and_linked | across_disks
+
+fn Move.make(self) {
+  main_host().run_function(() => {
+    io.remove("out.py")
+    match self {
+      :renamed => io.rename("in.py", "out.py")
+      :linked => file_details.make_symlink("in.py", "out.py")
+      :hard_linked => file_details.make_hard_link("in.py", "out.py")
+      :renamed_and_linked => {
+        io.rename("in.py", "kept.py")
+        file_details.make_symlink("kept.py", "out.py")
+      }
+      :resaved_and_linked => {
+        io.save("in.py", blurs)
         file_details.make_symlink("in.py", "out.py")
       }
-    }))
+      :across_disks => {
+        io.copy_file("in.py", "out.py")
+        io.remove("in.py")
+      }
+    }
+  })
+}
 
-    expect result
-      == CommandResult { exit_code: 2, stderr: "macrofold: --out would overwrite the recording\n" }
-    expect read_file(if is_moved { "out.py" } else { "in.py" }) == blurs
+const refusal = CommandResult {
+  exit_code: 2,
+  stderr: "macrofold: --out would overwrite the recording\n",
+}
+
+test "nor is it if it's moved or linked to the output during the folding" with scenarios {
+  with_tool(() => {
+    move = each(Move.all)
+    write_file("out.py", blur_loop)
+    expect run_with_change_after_folding("in.py -o out.py", () => move.make()) == refusal
+    expect read_file("out.py") == blurs
+  })
+}
+
+test "nor if it takes the name of a new output, at any moment" with scenarios {
+  with_tool(() => {
+    (move, operation) = (each(Move.all), each(1..=most_file_operations))
+    (_, moved) = sim.pause_at_file_operation(
+      operation,
+      1m,
+      () => run_command("in.py -o out.py"),
+      _ => move.make(),
+    )
+    if operation == most_file_operations { expect moved is none }  // So none was left out.
+    expect read_file("out.py") == if moved is none { blur_loop } else { blurs }
+  })
+}
+
+test "the script may replace a copy of the recording, or be saved once that's elsewhere"
+    with scenarios {
+  with_tool(() => {
+    write_file("out.py", blurs)
+    expect run_command("in.py -o out.py") == CommandResult {}
+    expect read_file("out.py") == blur_loop
+
+    expect run_with_change_after_folding("in.py -o out.py", () => main_host().run_function(() => {
+      io.rename("in.py", "kept.py")
+      io.save("out.py", blurs.upper_ascii())
+    })) == CommandResult {}
+
+    expect (read_file("kept.py"), read_file("out.py")) == (blurs, blur_loop)
   })
 }
 
