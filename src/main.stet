@@ -18,35 +18,72 @@ Options is cli.Cli { recording as "RECORDING", out as "-o --out FILE" }
 
 data WouldOverwrite {}
 
+// The recording as it was read. Its file stays open, so that no other can take on its identity.
+type Original { path: Path, file: io.File, text: Text }
+
+fn Original.read(path: Path) -> Original {
+  file = io.open(path)
+  text = file.read_all().into_text() else fail file.error(:not_utf8)
+  Original { path, file, text }
+}
+
+// Whether `place` leads to the recording now, whatever that's called.
+fn Original.is_at(self, place: Path) -> Bool {
+  there = io.stat(place) else return false
+  if there.is_same_file(@file.stat()) or io.is_same_file(@path, place) { return true }
+
+  // A move to another disk leaves only a copy.
+  there.kind is :file
+    and there.size == @text.size
+    and not io.exists(@path)
+    and io.read(place) == @text.bytes
+}
+
 // Only `write` changes a file, and only `run` calls it.
 claim never uses files except [files.read, write]
 claim never uses write except [run]
 
-fn write(out: Path?, folded: Str) { io.save_or_print(out, add => add(folded)) }
+fn write(out: Path?, folded: Str, original: Original) {
+  // The script takes a name that's free, or else goes where the recording isn't, or to the
+  // terminal.
+  claim never uses files except [files.read, io.save_new, io.save_or_print]
+  claim before io.save_or_print(to, _) {
+    Original.is_at(original, destination(to)) returned false
+      or (to is none and Terminal.is_terminal(:output) returned true)
+  }
+
+  if out is some(path) and has_saved_as_new(path, folded) { return }
+  if not is_shown(out) and original.is_at(destination(out)) { fail WouldOverwrite {} }
+  io.save_or_print(out, add => add(folded))
+}
+
+// This replaces nothing, even if a file takes the name during the save.
+fn has_saved_as_new(path: Path, folded: Str) -> Bool {
+  if io.stat_no_follow(path) is not none { return false }
+  io.save_new(path, folded) catch io.Error { reason: :exists, .. } { return false }
+  true
+}
 
 fn destination(out: Path?) -> Path { out else "/dev/stdout" }
 
-fn run(options: Options) {
-  // What's written is what folding made of the text that was read.
-  claim before write(_, text) {
-    any io.read_text(_, _) returned source {
-      script.fold(source, options.names, options.mark) returned text
-    }
-  }
+fn is_shown(out: Path?) -> Bool { out is none and Terminal.is_terminal(:output) }
 
-  // It never goes to the file that was read, unless that's the terminal.
-  claim before write(out, _) {
-    every io.read_text(path, _) returned _ {
-      io.is_same_file(path, destination(out)) returned false
-        or (out is none and Terminal.is_terminal(:output) returned true)
+fn run(options: Options) {
+  // What's written is what folding made of the recording that `write` is told to spare.
+  claim before write(_, text, spared) {
+    any Original.read(_) returned original {
+      identical(spared, original)
+        and script.fold(original.text, options.names, options.mark) returned text
     }
   }
 
   path = options.recording.path()
   out = options.out?.path()
-  is_shown = out is none and Terminal.is_terminal(:output)
-  if not is_shown and io.is_same_file(path, destination(out)) { fail WouldOverwrite {} }
-  write(out, script.fold(io.read_text(path), options.names, options.mark))
+
+  // `write` would refuse this too, but only after the wait.
+  if not is_shown(out) and io.is_same_file(path, destination(out)) { fail WouldOverwrite {} }
+  original = Original.read(path)
+  write(out, script.fold(original.text, options.names, options.mark), original)
 }
 
 fn main() -> u8 {

@@ -70,12 +70,15 @@ fn Move.make(self) {
         file_details.make_symlink("in.py", "out.py")
       }
       :across_disks => {
-        io.copy_file("in.py", "out.py")
+        io.open_to_write("out.py").add(blurs)  // As mv would, without waiting for a save.
         io.remove("in.py")
       }
     }
   })
 }
+
+// Unlike `read_file`, this follows a link.
+fn text_at(path: Path) -> Text { main_host().run_function(() => io.read_text(path)) }
 
 const refusal = CommandResult {
   exit_code: 2,
@@ -87,7 +90,7 @@ test "nor is it if it's moved or linked to the output during the folding" with s
     move = each(Move.all)
     write_file("out.py", blur_loop)
     expect run_with_change_after_folding("in.py -o out.py", () => move.make()) == refusal
-    expect read_file("out.py") == blurs
+    expect text_at("out.py") == blurs
   })
 }
 
@@ -101,7 +104,7 @@ test "nor if it takes the name of a new output, at any moment" with scenarios {
       _ => move.make(),
     )
     if operation == most_file_operations { expect moved is none }  // So none was left out.
-    expect read_file("out.py") == if moved is none { blur_loop } else { blurs }
+    expect text_at("out.py") == if moved is none { blur_loop } else { blurs }
   })
 }
 
