@@ -530,6 +530,23 @@ test "any mention of a variable elsewhere keeps it out" {
   expect named("{first}{rest}{other}\n") == "{first}{folded}{other}\n"
 }
 
+fn in_method(body: Str) -> Text {
+  "class A:\n    def paint(self):\n" + body.lines().map(line => "        {line}\n").join("")
+}
+
+test "so does a mention of a private variable by its other spelling" {
+  (stem, other) = each(("__l", "_A__l"), ("_A__l", "__l"))
+  form = "{stem}?0 = new_layer(\"L ?0\")\n{stem}?0.fill(?0)"
+  loop_text = """
+    for i in range(4):
+        {stem} = new_layer(f"L \{3 + i}")
+        {stem}.fill(3 + i)
+
+    """
+  expect named(in_method(rounds(form, "1|2|3|4|5|6") + "show({other}2)"))
+    == in_method(rounds(form, "1|2") + loop_text + "show({other}2)")
+}
+
 test "rounds have to use their variables in the same places" {
   source =
     rounds("x?0 = {new_layer}; x?1 = g(); f(x?2, x?3)", each("1 2 1 2|3 4 4 3", "1 2 1 1|3 4 3 4"))
