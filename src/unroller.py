@@ -38,6 +38,9 @@ CLOSURES = (ast.Lambda, ast.GeneratorExp, ast.ListComp, ast.SetComp, ast.DictCom
 
 DEFINITIONS = (ast.ClassDef, ast.FunctionDef, ast.AsyncFunctionDef)
 
+# Where a node has the names of variables or attributes.
+NAME_FIELDS = {"id", "attr", "arg", "name", "names", "asname", "rest"}
+
 
 class UnsafeLoop(Exception):
     """Running a loop might not do the same as writing its values in place of its variables."""
@@ -45,7 +48,7 @@ class UnsafeLoop(Exception):
 
 def compare(script, recording, with_names, with_marks):
     try:
-        folded = ast.parse(script.removeprefix(BYTE_ORDER_MARK))
+        folded = tree_of(script)
     except SyntaxError:
         return Verdict.calls_differ
 
@@ -56,13 +59,13 @@ def compare(script, recording, with_names, with_marks):
     if not compiles(script) and compiles(recording):
         return Verdict.calls_differ
 
-    recorded = ast.parse(recording.removeprefix(BYTE_ORDER_MARK))
+    recorded = tree_of(recording)
     unroller = Unroller(recorded, with_names)
     if new_import := unroller.accept_import(folded):
         script = without_line(script, new_import, recording)
         if script is None:
             return Verdict.text_differs
-        folded = ast.parse(script.removeprefix(BYTE_ORDER_MARK))
+        folded = tree_of(script)
 
     new_layout, old_layout = Layout(script), Layout(recording)
     try:
@@ -73,6 +76,41 @@ def compare(script, recording, with_names, with_marks):
     except UnsafeLoop:
         return Verdict.calls_differ
     return Verdict.same if keeps_text(new_layout, old_layout, with_marks) else Verdict.text_differs
+
+
+class PrivateName(str):
+    """A name such as `_A__x`, as Python reads it, which is `written` as `__x` in `class A`."""
+
+
+def as_written(name):
+    return getattr(name, "written", name)
+
+
+def tree_of(source):
+    """The syntax tree, in which two names are equal just if Python takes them to be."""
+    tree = ast.parse(source.removeprefix(BYTE_ORDER_MARK))
+    if "class" in source:
+        resolve_private_names(tree, "")
+    return tree
+
+
+def resolve_private_names(node, owner):
+    """`owner` is the name of the class that the node is in, without its first underscores."""
+
+    def resolved(name):
+        if not (owner and isinstance(name, str) and name[:2] == "__" and name.partition(".")[0][-2:] != "__"):
+            return name
+        private = PrivateName(f"_{owner}{name}")
+        private.written = name
+        return private
+
+    for field, value in ast.iter_fields(node):
+        is_class_body = isinstance(node, ast.ClassDef) and field == "body"
+        for child in value if isinstance(value, list) else [value]:
+            if isinstance(child, ast.AST):
+                resolve_private_names(child, as_written(node.name).lstrip("_") if is_class_body else owner)
+        if field in NAME_FIELDS:
+            setattr(node, field, list(map(resolved, value)) if isinstance(value, list) else resolved(value))
 
 
 def without_line(script, node, recording):
@@ -175,8 +213,9 @@ class Mention:
         match recorded:
             case (ast.Name, name, (self.context,)):
                 self.recorded_name = name
-                stem = name.rstrip("0123456789")
-                return stem != name and bool(re.fullmatch(f"{re.escape(stem)}(_[0-9]+)?", self.name))
+                stem = as_written(name).rstrip("0123456789")
+                is_numbered = stem != as_written(name)
+                return is_numbered and bool(re.fullmatch(f"{re.escape(stem)}(_[0-9]+)?", as_written(self.name)))
         return False
 
 
@@ -325,7 +364,7 @@ class Unroller:
         return (
             self.with_names
             and bool(words)
-            and words[-1].isupper()
+            and as_written(words[-1]).isupper()
             and words[0] in self.recorded_names
             and self.changed_variables.isdisjoint(words)
             and self.changed_attributes.isdisjoint([*words[1:], words[-1]])

@@ -324,6 +324,24 @@ test "its new name is its own, and comes from the old one" {
   expect not unrolls_with_names(script, recording)
 }
 
+fn unrolls_in_class(name: Str, script: Str, recording: Str) -> Bool {
+  top = "class {name}:\n def m():\n  "
+  unrolls_with_names(top + script.replace("\n", "\n  "), top + recording.replace("\n", "\n  "))
+}
+
+test "in a class, a private name is the same as the one with the class's name before it" {
+  (script, recording) = each(
+    ("for _ in range(1): __x = f()\ng(_A__x1)", "__x1 = f()\ng(_A__x1)"),
+    ("for _ in range(1): _A__x = f()\ndef __x1(): pass", "_A__x1 = f()\ndef __x1(): pass"),
+    ("for _ in range(1): __x = f()\ng(_A__x)", "__x1 = f()\ng(_A__x)"),
+    ("for _ in range(1): __x = f(); _A__x = f(); g(__x)", "__x1 = f(); _A__x2 = f(); g(__x1)"),
+    ("for a in [M.__X]: M._A__X = 1; g(a)", "M._A__X = 1; g(M.__X)"),
+    ("for a in [_A__X]: __X = 1; g(a)", "__X = 1; g(_A__X)"),
+  )
+  expect not unrolls_in_class(each("A", "__A"), script, recording)
+  expect unrolls_in_class(each("B", "__"), script, recording)
+}
+
 fn compare_marked(script: Str, recording: Str) -> Verdict {
   Unroller.compare(script, recording, false, true)
 }
