@@ -59,16 +59,18 @@ def parse(source, with_names):
     can_fold = levels + ROOM_FOR_LOOPS <= MAX_LEVELS and not any(map(reaches_any_name, ast.walk(tree)))
     text = Source(source.encode())
     read, bound = names_in(tree)
-    sections = text.sections(tree) if can_fold else []
+    private = PrivateNames(tree)
+    sections = text.sections(tree, private) if can_fold else []
     if with_names and sections:
-        named_sections = NamedSource(text.data, tree).sections(ConstantMarker(tree).visit(tree))
+        named_text = NamedSource(text.data, tree, private)
+        named_sections = named_text.sections(ConstantMarker(tree, private).visit(tree), private)
         for section, named in zip(sections, named_sections, strict=True):
             if named.lines != section.lines:
                 section.named_lines.extend(named.lines)
 
     return Recording(
         sections=sections,
-        names=sorted({*read, *bound, *keyword.kwlist, *BUILTINS}),
+        names=sorted({*read, *bound, *private.spellings, *keyword.kwlist, *BUILTINS}),
         builtins_prefix=builtins_prefix(bound),
         import_at=None if LOOP_BUILTINS & (read | bound) else text.after_star_imports(tree),
         line_break=text.line_break(),
@@ -158,6 +160,34 @@ def names_bound_by(node):
     return [value.partition(".")[0] for _, value in ast.iter_fields(node) if isinstance(value, str)]
 
 
+def names_at(node):
+    return [node.id] if isinstance(node, ast.Name) else names_bound_by(node)
+
+
+class PrivateNames:
+    """Inside `class A`, Python reads the name `__x` as `_A__x`. That `_A` is the prefix."""
+
+    def __init__(self, tree):
+        self.prefixes = {}  # For each node in a class. Inner classes come later, and so prevail.
+        for node in ast.walk(tree):
+            if isinstance(node, ast.ClassDef):
+                owner = node.name.lstrip("_")
+                for statement in node.body:
+                    self.prefixes.update(dict.fromkeys(ast.walk(statement), owner and f"_{owner}"))
+
+        self.spellings = {}  # For each name in full, how it's written.
+        for node in ast.walk(tree) if self.prefixes else []:
+            for name in names_at(node):
+                self.spellings.setdefault(self.in_full(name, node), set()).add(name)
+
+    def in_full(self, name, node):
+        is_private = name.startswith("__") and not name.endswith("__")
+        return self.prefixes.get(node, "") + name if is_private else name
+
+    def both_ways(self, names, node):
+        return {*names, *(self.in_full(name, node) for name in names)}
+
+
 def parts_of(node):
     """The words of a name or a dotted name, or None for any other node."""
     attributes = []
@@ -172,26 +202,28 @@ class NamedConstant(ast.Constant):
 
 
 class ConstantMarker(ast.NodeTransformer):
-    def __init__(self, tree):
+    def __init__(self, tree, private):
+        self.private = private
         self.variables, self.attributes = set(), set()  # Those that anything but an import sets or deletes.
         for node in ast.walk(tree):
             match node:
                 case ast.Attribute(attr=name, ctx=ast.Store() | ast.Del()):
-                    self.attributes.add(name)
+                    self.attributes |= private.both_ways([name], node)
                 case ast.Call(ast.Name("setattr" | "delattr"), [_, ast.Constant(name), *_]):
                     self.attributes.add(name)
                 case ast.alias() | ast.ImportFrom():
                     pass
                 case _:
-                    self.variables.update(names_bound_by(node))
+                    self.variables |= private.both_ways(names_bound_by(node), node)
 
-    def is_constant(self, parts):
+    def is_constant(self, parts, node):
+        variables, attributes = (self.private.both_ways(names, node) for names in (parts, parts[1:] or parts))
         # Any object may be the one that the name leads through, and a module's variables are attributes too.
-        return self.variables.isdisjoint(parts) and self.attributes.isdisjoint(parts[1:] or parts)
+        return self.variables.isdisjoint(variables) and self.attributes.isdisjoint(attributes)
 
     def visit_Name(self, node):
         is_candidate = label_of(node).isupper() and node.lineno == node.end_lineno
-        if is_candidate and (parts := parts_of(node)) and self.is_constant(parts):
+        if is_candidate and (parts := parts_of(node)) and self.is_constant(parts, node):
             return ast.copy_location(NamedConstant(parts[-1]), node)
         return self.generic_visit(node)
 
@@ -387,7 +419,7 @@ class Source:
     def indent(self, row):
         return re.match(rb"\s*", self.rows[row])[0].decode()
 
-    def sections(self, tree):
+    def sections(self, tree, private):
         in_strings, string_ends = find_strings(tree)
         movable = {
             group[0].lineno - 1: (group, max_depth)
@@ -403,11 +435,12 @@ class Source:
             is_comment = self.is_plain_comment(row) and row not in in_strings
             if statements or (is_comment and not self.is_continued(row - 1, string_ends)):
                 if current is None or current.indent != self.indent(row):
-                    current = Section(self.indent(row), [], [], max_depth)
+                    current = Section(self.indent(row), [], [], MAX_BLOCKS, "")
                     sections.append(current)
                 current.lines.append(self.line(row, last_row, statements))
-                if max_depth < current.max_depth:  # It began with a comment.
-                    current = sections[-1] = Section(current.indent, current.lines, [], max_depth)
+                if statements:  # A comment doesn't say which block it's in.
+                    max_depth, prefix = min(max_depth, current.max_depth), private.prefixes.get(statements[0], "")
+                    current = sections[-1] = Section(current.indent, current.lines, [], max_depth, prefix)
             elif self.rows[row].strip():
                 current = None
             row = last_row + 1
@@ -486,9 +519,9 @@ class Source:
 class NamedSource(Source):
     """The recording as --names sees it."""
 
-    def __init__(self, data, tree):
+    def __init__(self, data, tree, private):
         super().__init__(data)
-        self.mentions = numbered_variables_in(tree)
+        self.mentions = numbered_variables_in(tree, private)
         self.set_once = {
             name for name, nodes in self.mentions.items() if not any(type(node.ctx) is ast.Store for node in nodes[1:])
         }
@@ -516,7 +549,7 @@ class NamedSource(Source):
         return super().literal(node)
 
 
-def numbered_variables_in(tree):
+def numbered_variables_in(tree, private):
     """Returns the mentions, in order, of each numbered variable that could be renamed if they were all in one round."""
     mentions, assigned, fixed = {}, set(), set()
     pending = [(tree, None, False)]
@@ -525,7 +558,7 @@ def numbered_variables_in(tree):
         if isinstance(node, ast.Name) and not is_fixed:
             mentions.setdefault(node.id, []).append((node, statement))
         else:
-            fixed.update([node.id] if isinstance(node, ast.Name) else names_bound_by(node))
+            fixed.update(names_at(node))
         if isinstance(node, ast.Assign):
             assigned.update(unpacked(node.targets))
 
@@ -533,6 +566,9 @@ def numbered_variables_in(tree):
         is_fixed = is_fixed or isinstance(node, ast.Lambda | ast.GeneratorExp | ast.JoinedStr)
         annotation, statement = getattr(node, "annotation", None), node if isinstance(node, ast.stmt) else statement
         pending += [(child, statement, is_fixed or child is annotation) for child in ast.iter_child_nodes(node)]
+
+    # A variable that's written in two ways keeps both.
+    fixed.update(*(names for names in private.spellings.values() if len(names) > 1))
 
     found = {}
     for name, uses in mentions.items():

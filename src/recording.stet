@@ -52,7 +52,8 @@ pub data Section {
   indent: Text,
   lines: List<Line>,
   named_lines: List<Line>,  // The same lines as --names sees them, if it was given and sees more.
-  max_depth: Size,          // How many loops Python lets nest here.
+  max_depth: Size,  // How many loops Python lets nest here.
+  private_prefix: Text,  // Inside `class A` it's `_A`, since Python reads `__x` there as `_A__x`.
 }
 
 pub data Recording {

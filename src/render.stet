@@ -12,6 +12,7 @@ pub data Style {
   line_break: Text,
   taken_names: Frozen<Set<Text>>,
   builtins_prefix: Text = "",
+  private_prefix: Text = "",
   max_depth: Size,  // How many loops may nest.
 }
 
@@ -22,6 +23,11 @@ fn Style.indent_step(self) -> Str {
 }
 
 fn Style.builtin(self, name: Str) -> Text { @builtins_prefix + name }
+
+// The name as Python reads it here.
+fn Style.in_full(self, name: Str) -> Text {
+  if name.starts_with("__") and not name.ends_with("__") { @private_prefix + name } else { name }
+}
 
 // Whether any of the item's loops calls this one of Python's builtins.
 pub fn calls(item: Code, builtin: Str) -> Bool {
@@ -48,7 +54,7 @@ type Scope {
   columns: List<Text>,
   stems: List<Text>,
   merged: Map<Size, Text> = Map(),  // The names that its merged variables have been given so far.
-  used: Set<Text> = Set(),          // Those, and the ones given in its inner loops.
+  used: Set<Text> = Set(),          // Those in full, and the ones given in its inner loops.
 }
 
 // `number_by_stem` saves a wide table from trying every earlier number for each column.
@@ -284,14 +290,16 @@ fn Writer.merged_name(edit self, level: Size, index: Size) -> Text {
   }
 
   @scopes[level].merged[index] = name
-  for edit scope in @scopes { scope.used.add(name) }
+  for edit scope in @scopes { scope.used.add(@style.in_full(name)) }
   name
 }
 
 fn Writer.is_taken(self, name: Str, level: Size) -> Bool {
+  full = @style.in_full(name)
   @style.taken_names.has(name)
-    or @scopes[level].used.has(name)
-    or @scopes[..level].any(scope => scope.merged.any((_, given) => given == name))
+    or @style.taken_names.has(full)
+    or @scopes[level].used.has(full)
+    or @scopes[..level].any(scope => scope.merged.any((_, given) => @style.in_full(given) == full))
 }
 
 // Tries each stem by itself, and then with 2, 3 and so on after it.

@@ -73,6 +73,7 @@ fn plain_foldings(parsed: Recording) -> List<Folded> {
       line_break: parsed.line_break,
       taken_names,
       builtins_prefix: if is_below_import { "" } else { parsed.builtins_prefix },
+      private_prefix: section.private_prefix,
       max_depth: section.max_depth,
     }
 

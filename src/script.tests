@@ -547,6 +547,33 @@ test "so does a mention of a private variable by its other spelling" {
     == in_method(rounds(form, "1|2") + loop_text + "show({other}2)")
 }
 
+test "a name in another class, or outside any, is another variable" {
+  other = each("class B:\n def m(): f(__x1)\n", "f(__A__x1, _B__x1)\n", "class B(_B__x1): pass\n")
+  expect named(in_method(rounds("_A__x?0 = {new_layer}", "1|2|3")) + other)
+    == in_method("for _ in range(3):\n    _A__x = {new_layer}") + other
+}
+
+test "two classes may spell one variable in two short ways" {
+  reader = "class A_:\n def m(): f(__x1)\n"
+  first = rounds("___x?0 = {new_layer}", "1")
+  expect named(in_method(first + rounds("___x?0 = {new_layer}", "2|3|4")) + reader)
+    == in_method("{first}for _ in range(3):\n    ___x = {new_layer}") + reader
+}
+
+test "a class's own code can read a variable that's set outside it" {
+  (first, reader) = (rounds("_A__x?0 = {new_layer}", "1"), in_method("f(__x1)"))
+  expect named(first + rounds("_A__x?0 = {new_layer}", "2|3|4") + reader)
+    == "{first}for _ in range(3):\n    _A__x = {new_layer}\n{reader}"
+}
+
+test "a merged variable takes no name that's in use by its other spelling" {
+  (stem, other) = each(("__x", "_A__x"), ("_A__x", "__x"))
+  expect named(in_method("f({other})\n" + rounds("{stem}?0 = {new_layer}", "1|2|3")))
+    == in_method("f({other})\nfor _ in range(3):\n    {stem}_2 = {new_layer}")
+  expect named(in_method(rounds("{stem}?0 = {other}?1 = {new_layer}", "1 2|3 4|5 6")))
+    == in_method("for _ in range(3):\n    {stem} = {other}_2 = {new_layer}")
+}
+
 test "rounds have to use their variables in the same places" {
   source =
     rounds("x?0 = {new_layer}; x?1 = g(); f(x?2, x?3)", each("1 2 1 2|3 4 4 3", "1 2 1 1|3 4 3 4"))

@@ -1,6 +1,7 @@
 #!/usr/bin/env python3
 """Folds random methods with --names, whose private names have either spelling, and has Python run both versions."""
 import random
+import re
 import sys
 
 from replay_names import calls_of, folded
@@ -53,7 +54,7 @@ def main(count=100):
         recording = random_recording(random.Random(seed))
         script = folded(recording, seed, "--names")
         assert calls_of(script) == calls_of(recording), f"seed {seed}: the calls differ"
-        merge_count += b"__l5 " not in script and "__l5 " in recording
+        merge_count += bool(re.search(rb"__l_*(_2)? = tool.add\(. \+ i", script))
     assert merge_count > count / 10, f"only {merge_count} scripts merged their variables"
 
 
