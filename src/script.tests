@@ -816,7 +816,15 @@ test "the comment counts as text, and may leave a run as it was" {
   expect with_mark(call.repeat(3)) == "# Recorded lines 1-3\nfor _ in range(3):\n    " + call
 }
 
-test "nor can it lengthen the script together with an import" {
+test "blank lines don't pay for the comment" {
+  dabs = List.filled_by(5, at => "c.dab({at + 1}, 5)\n")
+  source = each(List.filled(4, "layer.blur(2)\n").join("\n"), dabs.join("\n"))
+  expect with_mark(source) == source
+  expect with_mark(List.filled(5, "layer.blur(2)\n").join("\n"))
+    == "# Recorded lines 1-9\nfor _ in range(5):\n    layer.blur(2)\n"
+}
+
+test "the comment can't lengthen the script together with an import" {
   source = star + "canvas.undo(123456789012)\n".repeat(3)
   expect fold(source) != source
   expect with_mark(source) == source
