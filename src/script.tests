@@ -835,3 +835,34 @@ test "nor can --names lengthen it by needing more comments" {
   expect (fold(source).count("for "), named(source).count("for ")) == (1, 2)
   expect fold(source, with_names: true, with_marks: true) == "# Recorded lines 1-8\n" + fold(source)
 }
+
+type Rounds = Int where 2 <= it <= 7
+type Width = Int where 0 <= it <= 30
+
+fn without_blank_lines(script: Str) -> List<Text> {
+  script.lines().filter(line => not line.is_blank()).map(line => {
+    if line.contains("# Recorded lines") { "# Recorded lines" } else { "{line}" }
+  })
+}
+
+test "blank lines never decide what's folded" (
+  count: Rounds,
+  width: Width,
+  has_import: Bool,
+  is_indented: Bool,
+) {
+  (with_names, with_marks) = (each(false, true), each(false, true))
+  (line_break, blank) = each(("\n", "\n"), ("\r\n", " \t \r\n\n"))
+  indent = if is_indented { "  " } else { "" }
+  call = "{indent}f{"x".repeat(width)}"
+  lines =
+    List.filled_by(count, at => "{call}({if with_names { "'v{at}'" } else { "{at}" }}){line_break}")
+
+  // The comment's numbers have two digits either way.
+  top = (if has_import { star } else { "" })
+    + "\n".repeat(9)
+    + if is_indented { "if a:\n" } else { "" }
+  (tight, spaced) = (top + lines.join(""), top + lines.join(blank))
+  expect without_blank_lines(fold(spaced, with_names, with_marks))
+    == without_blank_lines(fold(tight, with_names, with_marks))
+}
