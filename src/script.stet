@@ -2,7 +2,7 @@
 import ./code { Code }
 import ./line_numbers
 import ./parts { Part }
-import ./recording { Parser, Recording, Section }
+import ./recording { Line, Parser, Recording, Section }
 import ./render { Style }
 import ./repeats
 import ./search
@@ -36,7 +36,7 @@ pub fn fold(source: Str, with_names: Bool = false, with_marks: Bool = false) -> 
   claim if succeeds {
     any Parser.parse(_, _) returned parsed {
       plain = script_of(source, parsed, plain_foldings(parsed), with_marks)
-      result == plain or (with_names and result.size < plain.size)
+      result == plain.text or (with_names and result.size < plain.text.size)
     }
   }
 
@@ -47,13 +47,14 @@ pub fn fold(source: Str, with_names: Bool = false, with_marks: Bool = false) -> 
 
   parsed = Parser.parse(source, with_names)
   plain = plain_foldings(parsed)
-  var folded = script_of(source, parsed, plain, with_marks)
+  var best = script_of(source, parsed, plain, with_marks)
   if with_names {
     // Shorter loops may need a longer import, or more comments.
     named = script_of(source, parsed, named_foldings(parsed, plain), with_marks)
-    if named.size < folded.size { folded = named }
+    if named.text.size < best.text.size and named.saving > best.saving { best = named }
   }
 
+  folded = take best.text
   if Unroller.compare(folded, source, with_names, with_marks) is not :same {
     fail UnrollsDifferently {}
   }
@@ -99,27 +100,32 @@ fn differ_in_names(named_lines: [Code], section: Section) -> Bool {
     or strings.any_differ_in_numbers(named_lines)
 }
 
-fn script_of(source: Str, parsed: Recording, foldings: [Folded], with_marks: Bool) -> Text {
-  claim result.size < source.size or result == source
+data Script { text: Text, saving: Int }
+
+fn script_of(source: Str, parsed: Recording, foldings: [Folded], with_marks: Bool) -> Script {
+  claim result.text.size < source.size or result.text == source
   claim any changes: [Replacement] {
-    result.bytes == spliced(source.bytes, changes)
+    result.text.bytes == spliced(source.bytes, changes)
       and are_allowed(changes, parsed)
       and if with_marks { are_marked(changes, source, parsed) }
   }
 
-  folded = splice(source, changes_to(source, parsed, foldings, with_marks))
+  changes = changes_to(source, parsed, foldings, with_marks)
+  text = splice(source, changes)
+  saving = source.size - text.size - changes.sum(change => change.blank_size)
 
   // The import may cost more than the loops save.
-  if folded.size < source.size { folded } else { splice(source, []) }
+  if saving > 0 { Script { text, saving } } else { Script { text: splice(source, []), saving: 0 } }
 }
 
-// New text for the bytes `start..end`.
-data Replacement { start: Size, end: Size, text: Text }
+// New text for the bytes `start..end`. Of those, `blank_size` are blank lines, which don't count as
+// text saved.
+data Replacement { start: Size, end: Size, text: Text, blank_size: Size = 0 }
 
 data Loop { replacement: Replacement, code: Code }
 
 spec fn is_shorter(replacement: Replacement) -> Bool {
-  replacement.start + replacement.text.size < replacement.end
+  replacement.start + replacement.text.size + replacement.blank_size < replacement.end
 }
 
 // It begins and ends with lines of this section.
@@ -221,7 +227,7 @@ fn loops_in(source: Str, parsed: Recording, foldings: [Folded], with_marks: Bool
   numbers = if with_marks { line_numbers.of(source) } else { List<Int>() }
   var loops = List<Loop>()
   for at, section in parsed.sections {
-    for each in loops_in_section(section, foldings[at]) {
+    for each in loops_in_section(source, section, foldings[at]) {
       loops.push(
         if with_marks { marked(each, numbers, parsed.line_break, section.indent) } else { each }
       )
@@ -230,34 +236,55 @@ fn loops_in(source: Str, parsed: Recording, foldings: [Folded], with_marks: Bool
 
   // The search leaves out the comments of --mark. It also takes all line breaks to be one size,
   // which a file with LF and CR LF doesn't have.
-  loops.retain(each => each.replacement.text.size < each.replacement.end - each.replacement.start)
+  loops.retain(each => {
+    Replacement { start, end, text, blank_size } = each.replacement
+    text.size < end - start - blank_size
+  })
+
   loops
 }
 
 // The comment takes the indent that's before the run, so the loop needs another.
 fn marked(plain: Loop, numbers: [Int], line_break: Str, indent: Str) -> Loop {
-  Replacement { start, end, text } = plain.replacement
+  Replacement { start, end, text, blank_size } = plain.replacement
   comment = "# Recorded lines {numbers[start]}-{numbers[end]}"
   Loop {
     ..plain,
-    replacement: Replacement { start, end, text: comment + line_break + indent + text },
+    replacement: Replacement { start, end, text: comment + line_break + indent + text, blank_size },
   }
 }
 
-fn loops_in_section(section: Section, folded: Folded) -> List<Loop> {
+fn loops_in_section(source: Str, section: Section, folded: Folded) -> List<Loop> {
   claim every each in result { is_within(each.replacement, section) }
 
   var loops = List<Loop>(), done = 0
   for part in folded.parts {
-    start = section.lines[done].start
+    first = done
     done += part.line_count
     if part.line_count > 1 {
-      (end, text) = (section.lines[done - 1].end, folded.style.text_of(part.code))
-      loops.push(Loop { replacement: Replacement { start, end, text }, code: part.code })
+      replacement = Replacement {
+        start: section.lines[first].start,
+        end: section.lines[done - 1].end,
+        text: folded.style.text_of(part.code),
+        blank_size: blank_size_in(source, section.lines[first..done], section.indent),
+      }
+
+      loops.push(Loop { replacement, code: part.code })
     }
   }
 
   loops
+}
+
+// Between two lines of a run are the first one's break, any blank lines, and the next one's indent.
+fn blank_size_in(source: Str, run: [Line], indent: Str) -> Size {
+  var size = 0
+  for at in 1..run.size {
+    gap = source[run[at - 1].end..run[at].start]
+    size += gap.size - indent.size - if gap.starts_with("\r\n") { 2 } else { 1 }
+  }
+
+  size
 }
 
 fn splice(source: Str, replacements: [Replacement]) -> Text {

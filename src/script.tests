@@ -836,6 +836,14 @@ test "nor can --names lengthen it by needing more comments" {
   expect fold(source, with_names: true, with_marks: true) == "# Recorded lines 1-8\n" + fold(source)
 }
 
+test "nor do they pay for an import, or for the longer one that --names needs" {
+  source = star + List.filled(7, "f()\n").join("\n\n\n\n\n")
+  expect fold(source) == source
+
+  dabs = rounds("canvas.dab(?0, ?1)\n\n\n", "A 1000|B 2000|C 3000|D 4000")
+  expect named(star + undos + dabs) == star + range_import + undo_loop + dabs
+}
+
 type Rounds = Int where 2 <= it <= 7
 type Width = Int where 0 <= it <= 30
 
