@@ -4,6 +4,7 @@ import math
 import os
 import resource
 import subprocess
+import time
 from pathlib import Path
 
 MAX_SECONDS = 30
@@ -35,17 +36,18 @@ def dragged(shape, across, down, written):
 
 
 def check(name, recording, max_size, *options):
-    """This is time on a processor, so other work on the machine hardly counts."""
+    """Limits the search's time on a processor, which other work hardly changes. Returns the whole wait."""
     Path("recording.py").write_text(recording)
-    before = resource.getrusage(resource.RUSAGE_CHILDREN).ru_utime
+    before, start = resource.getrusage(resource.RUSAGE_CHILDREN).ru_utime, time.monotonic()
     script = subprocess.check_output([os.environ["PROGRAM"], "recording.py", *options], timeout=5 * MAX_SECONDS)
-    seconds = resource.getrusage(resource.RUSAGE_CHILDREN).ru_utime - before
-    print(f"{name}: {len(recording)} bytes became {len(script)} in {seconds:.1f} s")
+    seconds, wait = resource.getrusage(resource.RUSAGE_CHILDREN).ru_utime - before, time.monotonic() - start
+    print(f"{name}: {len(recording)} bytes became {len(script)} in {wait:.1f} s", flush=True)
     assert seconds < MAX_SECONDS, f"{name} took {seconds:.0f} s"
     assert len(script) <= max_size, f"{name} came to {len(script)} bytes"
+    return wait
 
 
 if __name__ == "__main__":
-    check("dashes", dashed_lines((0.382, 0.577, 0.618, 0.414), 1000, lambda at: at % 7 < 4), 22_000)
+    check("dashes", dashed_lines((0.382, 0.577, 0.618, 0.414), 1000, lambda at: at % 7 < 4), 19_000)
     check("a polygon", dragged(ring(100), 0.382, 0.618, as_polygon), 800_000)
-    check("a path", dragged(ring(100), 0.382, 0.618, as_path), 500_000, "--names")
+    check("a path", dragged(ring(100), 0.382, 0.618, as_path), 450_000, "--names")
