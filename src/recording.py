@@ -2,6 +2,7 @@
 import ast
 import builtins
 import codecs
+import gc
 import keyword
 import math
 import re
@@ -9,7 +10,7 @@ import sys
 import tokenize
 import warnings
 from decimal import Decimal
-from itertools import accumulate
+from itertools import accumulate, chain
 
 from stet import Hole, InvalidPython, Line, Literal, MisleadingEncoding, Number, Recording, Section, Span
 from stet import Template, Variable, Wording
@@ -19,6 +20,9 @@ warnings.simplefilter("ignore")
 
 # Python runs chains of calls that are some 3,000 nodes deep, and each node takes a few frames here.
 sys.setrecursionlimit(15_000)
+
+# A long recording has millions of objects and no garbage, so looking for any wastes time.
+gc.set_threshold(1_000_000)
 
 UNITS_LIMIT = 10**18  # The range of Units in recording.stet.
 MAX_BLOCKS, MAX_INDENTS, MAX_BRACKETS, MAX_LEVELS = 20, 99, 200, 3000  # Python's limits on nesting.
@@ -53,17 +57,19 @@ def parse(source, with_names):
         raise InvalidPython(None, TOO_DEEP)
 
     levels = levels_in(tree)
-    if levels > MAX_LEVELS:
+    if len(levels) > MAX_LEVELS:
         raise InvalidPython(None, TOO_DEEP)
 
-    can_fold = levels + ROOM_FOR_LOOPS <= MAX_LEVELS and not any(map(reaches_any_name, ast.walk(tree)))
-    text = Source(source.encode())
-    read, bound = names_in(tree)
-    private = PrivateNames(tree)
+    # Literals are most of a recording, and have no names.
+    nodes = [node for node in chain(*levels) if type(node) not in (ast.Constant, ast.Tuple, ast.List, ast.Load)]
+    can_fold = len(levels) + ROOM_FOR_LOOPS <= MAX_LEVELS and not any(map(reaches_any_name, nodes))
+    text = Source(source.encode(), find_strings(chain(*levels)))
+    read, bound = names_in(nodes)
+    private = PrivateNames(nodes)
     sections = text.sections(tree, private) if can_fold else []
-    if with_names and sections:
-        named_text = NamedSource(text.data, tree, private)
-        named_sections = named_text.sections(ConstantMarker(tree, private).visit(tree), private)
+    if with_names and sections and any(map(may_matter_to_names, chain(*levels))):
+        named_text = NamedSource(text, tree, private)
+        named_sections = named_text.sections(ConstantMarker(nodes, private).visit(tree), private)
         for section, named in zip(sections, named_sections, strict=True):
             if named.lines != section.lines:
                 section.named_lines.extend(named.lines)
@@ -100,20 +106,24 @@ def can_mislead(encoding, source):
 
 
 def levels_in(tree):
-    count, nodes = 0, [tree]
+    """The nodes at each depth, from the top."""
+    levels, nodes = [], [tree]
     while nodes:
-        count, nodes = count + 1, [child for node in nodes for child in ast.iter_child_nodes(node)]
-    return count
+        levels.append(nodes)
+        nodes = [child for node in nodes if type(node) is not ast.Constant for child in ast.iter_child_nodes(node)]
+    return levels
 
 
 def has_room_for_brackets(rows):
     """Whether a statement's values could go inside more brackets, in a table or a counter."""
     limit = MAX_BRACKETS - ROOM_FOR_LOOPS
     if sum(row.count(bracket) for row in rows for bracket in b"([{") <= limit:
-        return True  # Most lines don't need the slow tokenizer.
-    tokens = tokenize.generate_tokens((row.decode().lstrip() + "\n" for row in rows).__next__)
-    steps = ((token.string in "([{") - (token.string in ")]}") for token in tokens if token.type == tokenize.OP)
-    return max(accumulate(steps, initial=0)) <= limit
+        return True  # Most lines are this simple.
+    signs = re.findall(r"""[][(){}'"#]""", b"".join(rows).decode())
+    if not {*signs}.isdisjoint("'\"#"):  # Some brackets may be in strings or comments.
+        tokens = tokenize.generate_tokens((row.decode().lstrip() + "\n" for row in rows).__next__)
+        signs = (token.string for token in tokens if token.type == tokenize.OP)
+    return max(accumulate(((sign in "([{") - (sign in ")]}") for sign in signs), initial=0)) <= limit
 
 
 def builtins_prefix(bound):
@@ -138,10 +148,10 @@ def reaches_any_name(node):
     return False
 
 
-def names_in(tree):
+def names_in(nodes):
     """Returns the names that are read, and those that are given a meaning."""
     read, bound = set(), set()
-    for node in ast.walk(tree):
+    for node in nodes:
         if isinstance(node, ast.Name) and isinstance(node.ctx, ast.Load):
             read.add(node.id)
         else:
@@ -167,16 +177,16 @@ def names_at(node):
 class PrivateNames:
     """Inside `class A`, Python reads the name `__x` as `_A__x`. That `_A` is the prefix."""
 
-    def __init__(self, tree):
+    def __init__(self, nodes):
         self.prefixes = {}  # For each node in a class. Inner classes come later, and so prevail.
-        for node in ast.walk(tree):
+        for node in nodes:
             if isinstance(node, ast.ClassDef):
                 owner = node.name.lstrip("_")
                 for statement in node.body:
                     self.prefixes.update(dict.fromkeys(ast.walk(statement), owner and f"_{owner}"))
 
         self.spellings = {}  # For each name in full, how it's written.
-        for node in ast.walk(tree) if self.prefixes else []:
+        for node in nodes if self.prefixes else []:
             for name in names_at(node):
                 self.spellings.setdefault(self.in_full(name, node), set()).add(name)
 
@@ -202,10 +212,10 @@ class NamedConstant(ast.Constant):
 
 
 class ConstantMarker(ast.NodeTransformer):
-    def __init__(self, tree, private):
+    def __init__(self, nodes, private):
         self.private = private
         self.variables, self.attributes = set(), set()  # Those that anything but an import sets or deletes.
-        for node in ast.walk(tree):
+        for node in nodes:
             match node:
                 case ast.Attribute(attr=name, ctx=ast.Store() | ast.Del()):
                     self.attributes |= private.both_ways([name], node)
@@ -279,10 +289,10 @@ def is_action(statement):
     return isinstance(statement, ast.Assign | ast.AugAssign | ast.AnnAssign | ast.Delete)
 
 
-def find_strings(tree):
+def find_strings(nodes):
     """Returns the rows that begin inside a string, and the column where each row's last constant ends."""
     inside, ends = set(), {}
-    for node in ast.walk(tree):
+    for node in nodes:
         if isinstance(node, ast.Constant | ast.JoinedStr):
             inside.update(range(node.lineno, node.end_lineno))
             ends[node.end_lineno - 1] = max(ends.get(node.end_lineno - 1, 0), node.end_col_offset)
@@ -299,6 +309,12 @@ def label_of(node):
     match node:
         case ast.Name(id=label) | ast.Attribute(attr=label) | ast.Constant(value=str(label)):
             return label
+
+
+def may_matter_to_names(node):
+    """Whether this could be numbered text, a numbered variable or a named constant."""
+    label = label_of(node)
+    return label and (label.isupper() or re.search("[0-9]", label))
 
 
 def items_of(node):
@@ -397,8 +413,9 @@ def number_of(node):
 class Source:
     """The recording's bytes, since ast counts columns in bytes. Rows are counted from 0."""
 
-    def __init__(self, data):
-        self.data = data
+    def __init__(self, data, strings):
+        self.data, self.strings = data, strings
+        self.atoms = {}  # By their text, since most come many times.
         body = data.removeprefix(codecs.BOM_UTF8)
         self.rows = body.splitlines()
         self.row_starts = list(accumulate(map(len, body.splitlines(True)), initial=len(data) - len(body)))
@@ -420,7 +437,7 @@ class Source:
         return re.match(rb"\s*", self.rows[row])[0].decode()
 
     def sections(self, tree, private):
-        in_strings, string_ends = find_strings(tree)
+        in_strings, string_ends = self.strings
         movable = {
             group[0].lineno - 1: (group, max_depth)
             for block, max_depth in blocks_in(tree)
@@ -453,7 +470,7 @@ class Source:
             return None
 
         # Semicolons and backslashes may carry its line on.
-        (_, string_ends), row = find_strings(tree), tree.body[stars[-1]].lineno - 1
+        (_, string_ends), row = self.strings, tree.body[stars[-1]].lineno - 1
         for statement in tree.body[stars[-1] :]:
             if statement.lineno - 1 > row:
                 break
@@ -512,15 +529,17 @@ class Source:
     def literal(self, node):
         start, end, items = self.start(node), self.end(node), items_of(node)
         if items is None:
-            return Literal.atom(self.text(start, end), number_of(node))
+            if (text := self.text(start, end)) not in self.atoms:
+                self.atoms[text] = Literal.atom(text, number_of(node))
+            return self.atoms[text]
         return Literal.container(*self.cut_out(start, end, items), not isinstance(node, ast.Tuple))
 
 
 class NamedSource(Source):
     """The recording as --names sees it."""
 
-    def __init__(self, data, tree, private):
-        super().__init__(data)
+    def __init__(self, plain, tree, private):
+        super().__init__(plain.data, plain.strings)
         self.mentions = numbered_variables_in(tree, private)
         self.set_once = {
             name for name, nodes in self.mentions.items() if not any(type(node.ctx) is ast.Store for node in nodes[1:])

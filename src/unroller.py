@@ -1,6 +1,7 @@
 """The Python side of unroller.stet. It compares syntax trees and then lines, and runs neither script."""
 import ast
 import builtins
+import gc
 import operator
 import re
 import sys
@@ -15,6 +16,9 @@ warnings.simplefilter("ignore")
 
 # Python runs chains of calls that are some 3,000 nodes deep, and each node takes a few frames here.
 sys.setrecursionlimit(15_000)
+
+# A long recording has millions of objects and no garbage, so looking for any wastes time.
+gc.set_threshold(1_000_000)
 
 BYTE_ORDER_MARK = "\ufeff"
 
@@ -71,7 +75,7 @@ def compare(script, recording, with_names, with_marks):
     try:
         if not are_identical(unroller.unroll(folded, new_layout), unroller.unroll(recorded, old_layout)):
             return Verdict.calls_differ
-        if unroller.mentions and not are_safely_merged(unroller.mentions, names_in(folded)[0]):
+        if unroller.mentions and not are_safely_merged(unroller.mentions, names_in(nodes_in(folded))[0]):
             return Verdict.calls_differ
     except UnsafeLoop:
         return Verdict.calls_differ
@@ -154,10 +158,15 @@ def name_defined_by(node):
     return getattr(node, "name", None)
 
 
-def names_in(tree):
-    """Returns all of its names, and those that it defines."""
+def nodes_in(tree):
+    """Leaves out the literals, which are most of a recording and have no names."""
+    return [node for node in ast.walk(tree) if type(node) not in (ast.Constant, ast.Tuple, ast.List, ast.Load)]
+
+
+def names_in(nodes):
+    """Returns all of their names, and those that they define."""
     names, defined = set(), set()
-    for node in ast.walk(tree):
+    for node in nodes:
         defined.add(name_defined_by(node))
         if isinstance(node, ast.Name):
             names.add(node.id)
@@ -166,10 +175,10 @@ def names_in(tree):
     return names | defined, defined
 
 
-def names_changed_in(tree):
+def names_changed_in(nodes):
     """Returns the variables and the attributes that anything but an import sets or deletes."""
     variables, attributes = set(), set()
-    for node in ast.walk(tree):
+    for node in nodes:
         match node:
             case ast.Attribute(_, name, ast.Store() | ast.Del()):
                 attributes.add(name)
@@ -259,13 +268,13 @@ class Unroller:
     """Turns syntax into plain data. A number is itself, and any other node is a tuple of its type and fields."""
 
     def __init__(self, recorded, with_names):
-        self.with_names = with_names
-        self.changed_variables, self.changed_attributes = names_changed_in(recorded) if with_names else ((), ())
-        self.recorded_names, self.redefined = names_in(recorded)
+        self.with_names, nodes = with_names, nodes_in(recorded)
+        self.changed_variables, self.changed_attributes = names_changed_in(nodes) if with_names else ((), ())
+        self.recorded_names, self.redefined = names_in(nodes)
         if "*" in self.redefined:
             self.redefined |= {"range", "enumerate"}
         self.restored_from = {}  # The line from which a new import makes each of those Python's again.
-        self.sees_every_variable = any(map(sees_every_variable, ast.walk(recorded)))
+        self.sees_every_variable = any(map(sees_every_variable, nodes))
         self.is_in_class = False
 
         # These are by id. They hold their values, so that no id is used again.
@@ -381,6 +390,10 @@ class Unroller:
 
     def data(self, node, values, is_table=False):
         match node:
+            case ast.Constant(value) if is_number(value):
+                return value
+            case ast.expr_context():
+                return (type(node),)
             case list() if is_table:
                 return [self.data(item, values, is_table) for item in node]
             case list():
@@ -392,8 +405,6 @@ class Unroller:
             case ast.Name(name) if name in self.merged_names:
                 self.mentions.append(Mention(node, self.statement, self.statement_count, self.rounds))
                 return self.mentions[-1]
-            case ast.Constant(value) if is_number(value):
-                return value
             case ast.BinOp(left, operation, right):
                 return calculate(type(operation), self.data(left, values), self.data(right, values))
             case ast.UnaryOp(operation, operand):
