@@ -2,6 +2,7 @@
 // its tower end with the same call, a floor could be taken to begin or to end with it, and the
 // towers only come to look alike if that's decided once for all of them.
 import ./code { Code }
+import ./effort { Effort }
 import ./parts { Part }
 import ./render { Style }
 import ./rounds { repeats_in }
@@ -26,18 +27,26 @@ fn Family.priority(self, order: Order) -> Int {
 }
 
 // The parts as they stand after each level of loops is rolled, in either order.
-pub fn levels(lines: [Part], style: Style) -> List<List<Part>> {
-  levels_after(lines, Order.all, style)
+pub fn levels(lines: [Part], style: Style, edit effort: Effort) -> List<List<Part>> {
+  levels_after(lines, Order.all, style, edit effort)
 }
 
-fn levels_after(current: [Part], orders: [Order], style: Style) -> List<List<Part>> {
-  families = families_in(current.map(part => part.code))
+fn levels_after(
+  current: [Part],
+  orders: [Order],
+  style: Style,
+  edit effort: Effort,
+) -> List<List<Part>> {
+  if effort.is_exhausted() { return [] }
+  families = families_in(current.map(part => part.code), edit effort)
   var found = List<List<Part>>()
 
   // The orders share their work for as long as they agree.
   for chosen, agreeing in orders.group_by(order => chosen_runs(families, order, current.size)) {
     level = rolled(current, chosen, style)
-    if level.size < current.size { found.append([level] + levels_after(level, agreeing, style)) }
+    if level.size < current.size {
+      found.append([level] + levels_after(level, agreeing, style, edit effort))
+    }
   }
 
   found
@@ -71,13 +80,14 @@ fn rolled(current: [Part], chosen: [Run], style: Style) -> List<Part> {
 }
 
 // Whole runs and their steady pieces are rivals, since a few values may be steady by chance.
-fn families_in(items: [Code]) -> List<Family> {
+fn families_in(items: [Code], edit effort: Effort) -> List<Family> {
+  effort.spend(:finding_repeats, items)
   shapes = items.map(code.shape_of)
   var steady = Map<List<Text>, Family>(), whole = Map<List<Text>, Family>()
   for repeat in repeats_in(items) {
     for run in runs.longest_in(repeat) {
       add_run(edit whole, shapes, run, score_of(items, run))
-      for piece in steady_runs_in(items, run) {
+      for piece in steady_runs_in(items, run, edit effort) {
         add_run(edit steady, shapes, piece, steady_weight * score_of(items, piece))
       }
     }
@@ -94,10 +104,16 @@ fn add_run(edit families: Map<List<Text>, Family>, shapes: [Text], run: Run, sco
 }
 
 // The pieces of a run that need no table, either round by round or cycle by cycle.
-fn steady_runs_in(items: [Code], run: Run) -> List<Run> {
+fn steady_runs_in(items: [Code], run: Run, edit effort: Effort) -> List<Run> {
+  if effort.is_exhausted() { return [] }
+  effort.spend(:finding_cycles, items[run.start..run.end()])
   cycles = trends.cycles_in(trends.of_run(items, run))
   groupings = Set.of([run] + cycles.map(cycle => run.regrouped(runs.longest_in(cycle)[0])))
-  groupings.keys().flat_map(grouping => trends.steady_pieces(items, grouping))
+  groupings.keys().flat_map(grouping => {
+    if effort.is_exhausted() { return List<Run>() }
+    effort.spend(:splitting, items[grouping.start..grouping.end()])
+    trends.steady_pieces(items, grouping)
+  })
 }
 
 // A run scores for each item that it would remove, unless that's just the one before it again. So a

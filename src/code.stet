@@ -12,6 +12,7 @@ pub type Node {
   pub readonly is_mutable: Bool,     // Whether it holds a list, a set or a dict.
   pub readonly has_variables: Bool,  // Whether it holds any that could still be merged.
   pub readonly width: Int,           // About how many bytes its atoms would take in a table.
+  pub readonly weight: Int,          // About how much work it takes to roll.
   pub readonly span: Span,           // The text that a line or a loop stands for.
 }
 
@@ -49,7 +50,10 @@ pub fn node(take form: Form, take children: List<Code> = [], span: Span = Span {
     else => children.sum(child => child.width)
   }
 
-  Frozen.of(Node { form, children, is_literal, is_mutable, has_variables, width, span })
+  // Numbered text is rolled both in parts and whole.
+  weight = 1
+    + children.sum(child => child.weight) * if form is :numbered_text(_, _) { 3 } else { 1 }
+  Frozen.of(Node { form, children, is_literal, is_mutable, has_variables, width, weight, span })
 }
 
 pub fn integer(units: Units) -> Code { node(:atom("{units}", Number { units, places: 0 })) }

@@ -2,6 +2,7 @@
 // run and the measuring of its text with it, but nothing that suggests or chooses runs.
 import random
 import ./code { Code }
+import ./effort { Effort }
 import ./helpers { lines_of, plain_style }
 import ./roll
 import ./search
@@ -116,7 +117,8 @@ fn drawn(seed: Int, size: Size) -> List<Code> {
 }
 
 fn searched(lines: [Code]) -> List<Code> {
-  search.fold(lines, plain_style()).map(part => part.code)
+  var effort = Effort.for_lines(lines)
+  search.fold(lines, plain_style(), edit effort).map(part => part.code)
 }
 
 fn text_of(items: [Code]) -> Text { items.map(item => plain_style().text_of(item)).join("\n") }

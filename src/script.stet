@@ -1,5 +1,6 @@
 // Turns a recording into a folded script, by replacing runs of its text with loops.
 import ./code { Code }
+import ./effort { Effort, filled_by_rank }
 import ./line_numbers
 import ./parts { Part }
 import ./recording { Line, Parser, Recording, Section }
@@ -35,10 +36,13 @@ pub fn fold(source: Str, with_names: Bool = false, with_marks: Bool = false) -> 
   // With --names, the script is shorter than the one without it, or else is that one.
   claim if succeeds {
     any Parser.parse(_, _) returned parsed {
-      plain = script_of(source, parsed, plain_foldings(parsed), with_marks)
+      plain = script_of(source, parsed, plain_search(parsed).foldings, with_marks)
       result == plain.text or (with_names and result.size < plain.text.size)
     }
   }
+
+  // The script doesn't depend on how fast the machine is.
+  claim never uses Clock
 
   // Only the parser and the final check can refuse a recording.
   claim if Parser.parse returned _ and Unroller.compare returned :same { succeeds }
@@ -46,8 +50,8 @@ pub fn fold(source: Str, with_names: Bool = false, with_marks: Bool = false) -> 
   claim after Parser.parse(_, _) returned _ { Unroller.compare called }
 
   parsed = Parser.parse(source, with_names)
-  plain = plain_foldings(parsed)
-  var best = script_of(source, parsed, plain, with_marks)
+  plain = plain_search(parsed)
+  var best = script_of(source, parsed, plain.foldings, with_marks)
   if with_names {
     // Shorter loops may need a longer import, or more comments.
     named = script_of(source, parsed, named_foldings(parsed, plain), with_marks)
@@ -65,9 +69,15 @@ pub fn fold(source: Str, with_names: Bool = false, with_marks: Bool = false) -> 
 // What one section is folded into.
 data Folded { parts: List<Part>, style: Style }
 
-fn plain_foldings(parsed: Recording) -> List<Folded> {
+// What a search made of each section, and the effort that it took.
+data Searched { foldings: List<Folded>, effort: Effort }
+
+fn plain_search(parsed: Recording) -> Searched {
   taken_names = Frozen.of(Set.of(parsed.names))
-  parsed.sections.map(section => {
+  lines = parsed.sections.map(section => section.lines.map(code.from_line))
+  var effort = Effort.for_lines(lines.flat_map(each => each))
+  foldings = filled_by_rank(lines.map(each => Int(each.size)), number => {
+    section = parsed.sections[number]
     is_below_import = parsed.import_at is some(at) and section.lines[0].start >= at
     style = Style {
       indent: section.indent,
@@ -78,17 +88,20 @@ fn plain_foldings(parsed: Recording) -> List<Folded> {
       max_depth: section.max_depth,
     }
 
-    Folded { parts: search.fold(section.lines.map(code.from_line), style), style }
+    Folded { parts: search.fold(lines[number], style, edit effort), style }
   })
+
+  Searched { foldings, effort }
 }
 
 // The search is a heuristic, and could miss a plain loop once more lines look alike.
-fn named_foldings(parsed: Recording, plain: [Folded]) -> List<Folded> {
-  List.filled_by(plain.size, at => {
-    (section, known) = (parsed.sections[at], plain[at])
+fn named_foldings(parsed: Recording, plain: Searched) -> List<Folded> {
+  var effort = plain.effort.for_second_search()
+  filled_by_rank(parsed.sections.map(section => Int(section.lines.size)), at => {
+    (section, known) = (parsed.sections[at], plain.foldings[at])
     lines = section.named_lines.map(code.from_line)
     if lines.is_empty() or not differ_in_names(lines, section) { return known }
-    Folded { ..known, parts: search.fold(lines, known.style, known.parts) }
+    Folded { ..known, parts: search.fold(lines, known.style, edit effort, known.parts) }
   })
 }
 

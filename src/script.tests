@@ -874,3 +874,28 @@ test "blank lines never decide what's folded" (
   expect without_blank_lines(fold(spaced, with_names, with_marks))
     == without_blank_lines(fold(tight, with_names, with_marks))
 }
+
+test "a dashed line that's quick to fold gets its nest" {
+  source =
+    List.filled_by(280, at => "canvas.{if at % 7 < 4 { "pixel" } else { "erase" }}({at}, 50)\n")
+  expect fold(source.join("")) == """
+    for i in range(40):
+        for j in range(4):
+            canvas.pixel(7 * i + j, 50)
+        for j in range(3):
+            canvas.erase(4 + 7 * i + j, 50)
+
+    """
+}
+
+test "and a steadily dragged path gets its counters" {
+  source = List.filled_by(100, at => {
+    (x, y) = (3 * at, 5 * at)
+    `layer.add_path("M ` + "{10 + x},{20 + y} L {60 + x},{25 + y} L {35 + x},{70 + y} Z\")\n"
+  })
+
+  expect named(source.join(""))
+    == "for i in range(100):\n    layer.add_path("
+      + `f"M {10 + 3 * i},{20 + 5 * i} L {60 + 3 * i},{25 + 5 * i} L {35 + 3 * i},{70 + 5 * i} Z")`
+      + "\n"
+}

@@ -3,6 +3,7 @@ import ./alike
 import ./bodies
 import ./choice { Offer }
 import ./code { Code }
+import ./effort { Effort, filled_by_rank }
 import ./parts { Part }
 import ./render { Style }
 import ./rounds { repeats_in }
@@ -26,17 +27,18 @@ const steady_weight = 4
 const max_rival_ratio = 2
 
 // `known` is another folding of the same text, whose loops compete too, and win a tie.
-pub fn fold(lines: [Code], style: Style, known: [Part] = []) -> List<Part> {
+pub fn fold(lines: [Code], style: Style, edit effort: Effort, known: [Part] = []) -> List<Part> {
   claim every part in result { parts.inner_loops_pay(part, style) }
 
   unfolded = lines.map(line => Part.of_line(line, style))
-  searched = fold_lines(lines, style, max_lookahead)
+  searched = fold_lines(lines, style, max_lookahead, edit effort)
   var foldings = foldings_in(searched)
 
   // Rolling like runs all in one way suits rounds that differ in length, where it's unclear which
   // loop a line belongs to. Any level may be the last one that's worth rolling so.
-  for level in alike.levels(unfolded, style) {
-    rival = fold_in_passes(level, style, 0)
+  for level in alike.levels(unfolded, style, edit effort) {
+    if effort.is_exhausted() { break }
+    rival = fold_in_passes(level, style, 0, edit effort)
     if total_size(rival) <= max_rival_ratio * total_size(searched) {
       foldings.append(foldings_in(rival))
     }
@@ -52,34 +54,41 @@ pub fn fold(lines: [Code], style: Style, known: [Part] = []) -> List<Part> {
   with_best(unfolded, foldings_in(known) + foldings).map(part => part.trimmed(style))
 }
 
-fn fold_lines(lines: [Code], style: Style, lookahead: Size) -> List<Part> {
+fn fold_lines(lines: [Code], style: Style, lookahead: Size, edit effort: Effort) -> List<Part> {
   unfolded = lines.map(line => Part.of_line(line, style))
 
   // Starting with the innermost loops suits rounds whose inner runs differ in length.
-  inside_out = fold_in_passes(unfolded, style, 0)
+  inside_out = fold_in_passes(unfolded, style, 0, edit effort)
   if lookahead == 0 { return inside_out }
 
   // Looking ahead suits inner loops that only pay once an outer loop shares them.
-  var foldings = Pass { parts: unfolded, style, lookahead }.foldings()
+  var foldings = foldings_for(unfolded, style, lookahead, edit effort)
   foldings.append(foldings_in(inside_out))
 
   // Rolling every inner run, whether or not it pays, suits those that differ in length
   // and are also too short to pay alone.
   var eager = copy unfolded
   for _ in 0..lookahead {
+    if effort.is_exhausted() { break }
     eager = roll_eagerly(eager, style) else break
-    foldings.append(foldings_in(fold_in_passes(copy eager, style, 0)))
+    foldings.append(foldings_in(fold_in_passes(copy eager, style, 0, edit effort)))
   }
 
   if foldings.is_empty() { return unfolded }
-  fold_in_passes(with_best(unfolded, foldings), style, lookahead)
+  fold_in_passes(with_best(unfolded, foldings), style, lookahead, edit effort)
 }
 
 // Each pass treats the last one's loops as lines, and so finds the repeats around them.
-fn fold_in_passes(take start: List<Part>, style: Style, lookahead: Size) -> List<Part> {
+fn fold_in_passes(
+  take start: List<Part>,
+  style: Style,
+  lookahead: Size,
+  edit effort: Effort,
+) -> List<Part> {
   var current = start
   loop {
-    foldings = Pass { parts: current, style, lookahead }.foldings()
+    affordable = if effort.can_look_ahead() { lookahead } else { 0 }
+    foldings = foldings_for(current, style, affordable, edit effort)
     if foldings.is_empty() { return current }
     current = with_best(current, foldings)
   }
@@ -135,66 +144,105 @@ fn roll_eagerly(current: [Part], style: Style) -> List<Part>? {
 }
 
 // `lookahead` is how many levels of loop bodies are folded before a loop is measured.
-type Pass { parts: [Part], style: read Style, lookahead: Size }
+type Pass { parts: [Part], items: [Code], style: read Style, lookahead: Size }
 
-fn Pass.foldings(self) -> List<Folding> {
-  items = @parts.map(part => part.code)
-  var found = List<Folding>()
-  for repeat in repeats_in(items) {
-    if runs.is_short(repeat) {
-      found.append(runs.all_in(repeat).filter_map(run => @folding_of(run)))
-    } else {
-      for run in runs.longest_in(repeat) { found.append(@foldings_within(items, run)) }
+fn foldings_for(
+  current: [Part],
+  style: Style,
+  lookahead: Size,
+  edit effort: Effort,
+) -> List<Folding> {
+  items = current.map(part => part.code)
+  Pass { parts: current, items, style, lookahead }.foldings(edit effort)
+}
+
+// Short runs are tried first, and each repeat's first run before its others.
+data Candidate { run: Run, can_cut: Bool, rank: Int }
+
+fn Pass.foldings(self, edit effort: Effort) -> List<Folding> {
+  effort.spend(:finding_repeats, @items)
+  var candidates = List<Candidate>()
+  for repeat in repeats_in(@items) {
+    can_cut = not runs.is_short(repeat)
+    for at, run in if can_cut { runs.longest_in(repeat) } else { runs.all_in(repeat) } {
+      candidates.push(Candidate { run, can_cut, rank: (run.end() - run.start) * (at + 1) })
     }
   }
 
-  found
+  found = filled_by_rank(candidates.map(each => each.rank), at => {
+    Candidate { run, can_cut, .. } = candidates[at]
+    if @lookahead > 0 and not effort.can_look_ahead() { return List<Folding>() }
+    if can_cut { @foldings_within(run, edit effort) } else { @foldings_of([run], edit effort) }
+  })
+
+  found.flat_map(foldings => foldings)
 }
 
+fn Pass.items_in(self, run: Run) -> [Code] { @items[run.start..run.end()] }
+
 // In a grid, every line has the same shape, and only the values show where an outer round ends.
-fn Pass.foldings_within(self, items: [Code], run: Run) -> List<Folding> {
-  values = trends.of_run(items, run)
-  var outer_runs = Set<Run>(), nested = List<Folding>()
+fn Pass.foldings_within(self, run: Run, edit effort: Effort) -> List<Folding> {
+  values = trends.of_run(@items, run)
+  if effort.is_exhausted() { return @folded_pieces(run, values, [], edit effort) }
+  effort.spend(:finding_cycles, @items_in(run))
+  var outer_runs = Set<Run>()
   for cycle in trends.cycles_in(values) {
     outer_runs.extend(runs.longest_in(cycle).map(outer => run.regrouped(outer)))
   }
 
   budget = body_budget_per_item * (run.end() - run.start) + spare_body_budget
-  for outer in runs.affordable(outer_runs.keys(), budget) {
-    nested.append(@folded_pieces(outer, trends.of_run(items, outer), []))
-  }
+  outers = runs.affordable(outer_runs.keys(), budget)
+  found = filled_by_rank(outers.map(outer => -outer.rounds), at => {
+    can_go_on = if @lookahead > 0 { effort.can_look_ahead() } else { not effort.is_exhausted() }
+    if not can_go_on { return List<Folding>() }
+    @folded_pieces(outers[at], trends.of_run(@items, outers[at]), [], edit effort)
+  })
 
-  @folded_pieces(run, values, nested) + nested
+  nested = found.flat_map(foldings => foldings)
+  @folded_pieces(run, values, nested, edit effort) + nested
 }
 
-fn Pass.folded_pieces(self, run: Run, values: [Trend], nested: [Folding]) -> List<Folding> {
+fn Pass.folded_pieces(
+  self,
+  run: Run,
+  values: [Trend],
+  nested: [Folding],
+  edit effort: Effort,
+) -> List<Folding> {
+  effort.spend(:splitting, @items_in(run))
   round_sizes = @parts[run.start..run.end()].chunks(run.period).map(total_size)
-  var pieces = split.pieces_of(run, round_sizes, values, nested.map(folding => split.Measured {
+  measured = nested.map(folding => split.Measured {
     start: run.round_at(folding.start),
     end: run.round_at(folding.end),
     size: folding.part.size,
-  }))
+  })
 
+  var pieces = split.pieces_of(run, round_sizes, values, measured, edit effort)
   pieces.push_unique(run)
-  pieces.filter_map(piece => @folding_of(piece))
+  @foldings_of(pieces, edit effort)
 }
 
-fn Pass.folding_of(self, run: Run) -> Folding? {
+fn Pass.foldings_of(self, pieces: [Run], edit effort: Effort) -> List<Folding> {
+  pieces.filter_map(piece => @folding_of(piece, edit effort))
+}
+
+fn Pass.folding_of(self, run: Run, edit effort: Effort) -> Folding? {
+  effort.spend(:rolling, @items_in(run))
   replaced = @parts[run.start..run.end()]
   var best = try Part.of_loop(replaced, run.period, @style)
-  if @nested_loop_of(replaced, run.period) is some(nested) and nested.size < best.size {
-    best = nested
-  }
+  if @nested_loop_of(run, edit effort) is some(nested) and nested.size < best.size { best = nested }
 
   if best.size >= total_size(replaced) { best = try strings.all_whole(best, @style) }
   if best.size >= total_size(replaced) { return none }
   Folding { start: run.start, end: run.end(), part: best }
 }
 
-fn Pass.nested_loop_of(self, replaced: [Part], period: Size) -> Part? {
-  if @lookahead == 0 or period == 1 { return none }
-  body = fold_lines(replaced[..period].map(part => part.code), @style.indented(), @lookahead - 1)
-  if body.size == period { none } else { Part.of_nested_loop(replaced, body, @style) }
+fn Pass.nested_loop_of(self, run: Run, edit effort: Effort) -> Part? {
+  if @lookahead == 0 or run.period == 1 or not effort.can_look_ahead() { return none }
+  body = fold_lines(@items_in(run)[..run.period], @style.indented(), @lookahead - 1, edit effort)
+  if body.size == run.period { return none }
+  effort.spend(:rolling, @items_in(run))
+  Part.of_nested_loop(@parts[run.start..run.end()], body, @style)
 }
 
 fn total_size(run: [Part]) -> Int { run.sum(part => part.size) }

@@ -3,7 +3,9 @@ import ./helpers { lines_of, plain_style }
 
 fn folded(lines: [Text]) -> Text {
   style = plain_style()
-  fold(lines_of(lines.join("\n")), style).map(part => style.text_of(part.code)).join("\n")
+  items = lines_of(lines.join("\n"))
+  var effort = Effort.for_lines(items)
+  fold(items, style, edit effort).map(part => style.text_of(part.code)).join("\n")
 }
 
 fn dabs(values: [Int]) -> List<Text> { values.map(value => "canvas.dab({value})") }

@@ -1,6 +1,7 @@
 // Cuts a long run where its values change their ways, as when one row of dabs ends and another
 // begins. Rolling every possible piece would take cubic time, so this estimates their sizes.
 import ./counter
+import ./effort { Effort }
 import ./roll
 import ./runs { Run }
 import ./trends { Trend }
@@ -15,8 +16,18 @@ pub data Measured { start: Size, end: Size, size: Int }
 data Prefix { size: Int, previous: Size, adds_piece: Bool = false }
 
 // `round_sizes` has the size of each round's text as it stands.
-pub fn pieces_of(run: Run, round_sizes: [Int], values: [Trend], nested: [Measured]) -> List<Run> {
+pub fn pieces_of(
+  run: Run,
+  round_sizes: [Int],
+  values: [Trend],
+  nested: [Measured],
+  edit effort: Effort,
+) -> List<Run> {
   nested_by_end = nested.group_by(each => each.end)
+
+  // Values that are steady all along add the same to any piece that can count, and need no table.
+  unsteady = values.filter(value => value.counter_count(0, run.rounds) is none)
+  steady_size = added_to_body(values, 0, run.rounds) - added_to_body(unsteady, 0, run.rounds)
   var prefixes: List<Prefix> = [Prefix { size: 0, previous: 0 }], starts = List<Size>()
   for end in 1..=run.rounds {
     if end >= 2 { starts.push(end - 2) }
@@ -26,18 +37,21 @@ pub fn pieces_of(run: Run, round_sizes: [Int], values: [Trend], nested: [Measure
       if size < best.size { best = Prefix { size, previous: measured.start } }
     }
 
+    effort.spend_on_estimates(starts.size * unsteady.size)
     for start in starts {
-      size = prefixes[start].size
-        + header_size
-        + round_sizes[start]
-        + added_to_body(values, start, end)
-        + table_size(values, start, end)
+      values_size = if end - start < counter.min_steady_count {
+        added_to_body(values, start, end) + table_size(values, start, end)
+      } else {
+        steady_size + added_to_body(unsteady, start, end) + table_size(unsteady, start, end)
+      }
+
+      size = prefixes[start].size + header_size + round_sizes[start] + values_size
       if size < best.size { best = Prefix { size, previous: start, adds_piece: true } }
     }
 
     // Once a loop's table alone costs this much, starting a new loop here is at least as good.
     starts.retain(
-      start => prefixes[start].size + table_size(values, start, end) < best.size
+      start => prefixes[start].size + table_size(unsteady, start, end) < best.size
         or end - start < counter.min_steady_count
     )
     prefixes.push(best)

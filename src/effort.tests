@@ -1,0 +1,59 @@
+import ./helpers { lines_of, plain_style }
+import ./search
+
+test "items are made in order of rank, and come back in their own order" {
+  var order = List<Size>()
+  items = filled_by_rank([5, -1, 5, 0], at => {
+    order.push(at)
+    10 * at
+  })
+
+  expect items == [0, 10, 20, 30]
+  expect order == [1, 3, 0, 2]
+}
+
+fn folded(source: Str, edit effort: Effort) -> Text {
+  style = plain_style()
+  search.fold(lines_of(source), style, edit effort).map(part => style.text_of(part.code)).join("\n")
+}
+
+fn dashes(count: Size, period: Int, slope: Int) -> Text {
+  List
+    .filled_by(count, at => {
+      "canvas.{if at % period < period / 2 { "pixel" } else { "erase" }}({at}, {at * slope / 1000})\n"
+    })
+    .join("")
+}
+
+type Period = Int where 2 <= it <= 14
+type Slope = Int where 0 <= it <= 2000
+
+test "the search stops soon after its effort is gone, with the run folded" (
+  period: Period,
+  slope: Slope,
+) {
+  set_time_limit(120s)
+  source = dashes(280, period, slope)
+  var effort = Effort(20_000_000, 10_000_000)
+  expect folded(source, edit effort).size < source.size * 3 / 4
+  expect effort.spent < 60_000_000
+}
+
+test "with no effort at all, lines that repeat are still folded" {
+  var effort = Effort(0, 0)
+  expect folded(dashes(60, 2, 0), edit effort)
+    == "for i in range(30):\n    canvas.pixel(2 * i, 0)\n    canvas.erase(1 + 2 * i, 0)"
+}
+
+test "a short nest gets its share, though a long dashed line comes first" {
+  nest = List
+    .filled_by(8, at => {
+      "brush.set({at * at})\n"
+        + List.filled_by(3, dab => "canvas.stroke({dab}, {at}, size=45)\n").join("")
+    })
+    .join("")
+
+  var ample = Effort(1_000_000_000, 0), scant = Effort(100_000_000, 0)
+  expect folded(dashes(400, 7, 382) + nest, edit scant).ends_with(folded(nest, edit ample))
+  expect scant.is_exhausted() and ample.can_look_ahead()
+}
