@@ -1,9 +1,7 @@
 # Notes
 
 ## Open questions about the spec
-- May the comments of `--mark` make a run or the script longer? The ticket doesn't lift rules 3 and 8, so
-  they count as text. A short run, such as three of `layer.blur(2)`, then stays as recorded, though it folds
-  without the option. If they shouldn't count, `--mark` could always give the very same loops.
+None.
 
 ## Rules that must always hold
 1. The folded script makes exactly the calls that I recorded, with the same arguments, in the same
@@ -15,11 +13,13 @@
 5. Whatever isn't folded stays as I wrote it, and no loop takes over a name that I use. All that's
    ever added outside a loop is one `from builtins import` line, and with `--mark` one comment above each
    outermost new loop.
-6. My recording is never run or overwritten.
-7. A variable that I mention outside its round is never renamed, and has its recorded value wherever
-   it's read.
+6. My recording is never run, and never overwritten, whatever it's called by the time that the script
+   is written.
+7. A variable that I mention outside its round, by any spelling, is never renamed, and has its recorded
+   value wherever it's read.
 8. The script with `--names` is never longer than the script without it.
 9. Each comment that `--mark` adds gives exactly the recorded lines that its loop replaces.
+10. The same recording and options give the same script, however fast or busy the machine is.
 
 ## Other rules
 - A recording has to be UTF-8, and is read as that. Its byte-order mark, `#!` line and coding line stay
@@ -27,6 +27,8 @@
 - It's refused if its coding line names an encoding in which ASCII text doesn't always mean itself, such
   as utf-7, hz or utf-16. Under gbk, shift_jis and their like, that's only if one of its own ASCII bytes
   would be read as the end of another character. An encoding that's unknown here, as mbcs is, is accepted.
+- If the recording's name is gone by the time that the script is written, an output with exactly its
+  text is taken to be the recording, moved from another disk.
 - Calls, assignments and `del` fold, in any block but a class's body. Any other statement ends a run, as does
   one with a string that spans lines. So a block doesn't fold, though its own lines do.
 - Rounds have to be written alike, apart from their values and the spaces around those. So numbered
@@ -39,17 +41,19 @@
 - A counter takes at least three rounds. It's all ints or all floats, of up to 18 digits, and never
   -0.0. A float counter is written as a division, such as `(3 + i) / 10`, which doesn't drift.
 - A comment that's the same in every round moves into the loop. Blank lines inside a folded run are
-  dropped, and don't count as text saved. Text is measured in bytes, and a tie stays unfolded.
+  dropped, and don't count as text saved, so they never pay for a loop, a comment of `--mark` or an added
+  import. Text is measured in bytes, and a tie stays unfolded.
 - An inner loop is judged as it's written in the outer one, over all of that one's rounds. So one
   whose count varies also takes the rounds that would be too short to fold alone.
 - Each call still gets a list, set or dict of its own, since the painting tool may change it.
 - A table's variable is named after its keyword, setter, attribute or dict key, or else `a`, `b` and
   so on. If I use that name, or it's one of Python's builtins, it gets a number, as in `max2`.
-- Tables wrap at 88 columns, and recorded lines keep their layout.
+- Tables wrap at 88 columns, except that a row which holds an inner loop's table can pass that. Recorded
+  lines keep their layout.
 - Loops below the last `import *` say plain `range` and `enumerate`. A new line directly after that
   import (and whatever semicolons join to it), `from builtins import enumerate, range`, names just those
   that they use, and ends with the loops' line break. It's used even where `__import__` would be
-  shorter, but if the script with it isn't shorter than the recording, the recording comes back unchanged.
+  shorter, but if the loops save no more than it takes, the recording comes back unchanged.
 - Loops above that line reach Python's `range` and `enumerate` through `__import__`, or through
   `__build_class__` if the recording defines that too. So do all loops, with no new line, if the recording
   defines either name, has an `import *` and uses either name, or has an `import *` inside a block.
@@ -60,6 +64,7 @@
   within 100 levels of Python's 3,000.
 
 With `--names`:
+- Its loops are only used if the script is then shorter, and not just by the blank lines that they drop.
 - A run of digits in a string is a number like any other, and its column is called `a`, `b` and so on.
   Strings stay whole if no one width of padding gives them all, as with `"7"` and `"07"`. The digit of
   `\8` or `\9` counts as an escape's, and a run of over 4,300 digits, which Python can't read, is just text.
@@ -73,6 +78,8 @@ With `--names`:
   annotation aren't. A variable that a lambda, a generator, an f-string or an annotation mentions keeps its name.
 - A numbered variable ends in at least one digit, so `layer` doesn't merge with `layer2`. An attribute, a
   keyword, a string or a comment with the same spelling doesn't mention it.
+- Inside `class A`, `__x` and `_A__x` are one name, for variables and for the parts of a constant. A variable
+  that's written both ways keeps its name, even if all of its mentions are in one round.
 - A merged variable's name is taken if I use it, if it's a keyword or a builtin, or if it went to an earlier
   variable of that loop, or of one inside or around it. Loops side by side may use the same name. Counters and
   tables' variables give way to it. The column for `size1 = 5` is named after `size`.
