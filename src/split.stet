@@ -26,8 +26,13 @@ pub fn pieces_of(
   nested_by_end = nested.group_by(each => each.end)
 
   // Values that are steady all along add the same to any piece that can count, and need no table.
-  unsteady = values.filter(value => value.counter_count(0, run.rounds) is none)
-  steady_size = added_to_body(values, 0, run.rounds) - added_to_body(unsteady, 0, run.rounds)
+  var all = List<read Trend>(), unsteady = List<read Trend>()
+  for value in values {
+    all.push(value)
+    if value.counter_count(0, run.rounds) is none { unsteady.push(value) }
+  }
+
+  steady_size = added_to_body(all, 0, run.rounds) - added_to_body(unsteady, 0, run.rounds)
   var prefixes: List<Prefix> = [Prefix { size: 0, previous: 0 }], starts = List<Size>()
   for end in 1..=run.rounds {
     if end >= 2 { starts.push(end - 2) }
@@ -40,7 +45,7 @@ pub fn pieces_of(
     effort.spend_on_estimates(starts.size * unsteady.size)
     for start in starts {
       values_size = if end - start < counter.min_steady_count {
-        added_to_body(values, start, end) + table_size(values, start, end)
+        added_to_body(all, start, end) + table_size(all, start, end)
       } else {
         steady_size + added_to_body(unsteady, start, end) + table_size(unsteady, start, end)
       }
@@ -61,14 +66,14 @@ pub fn pieces_of(
 }
 
 // What the first round gains or loses as its values turn into counters and names.
-fn added_to_body(values: [Trend], start: Size, end: Size) -> Int {
+fn added_to_body(values: [read Trend], start: Size, end: Size) -> Int {
   values.sum(value => match value.counter_count(start, end) {
     some(count) => count * " + 5 * i".size
     none => roll.name_width - value.width(start, end, 1)
   })
 }
 
-fn table_size(values: [Trend], start: Size, end: Size) -> Int {
+fn table_size(values: [read Trend], start: Size, end: Size) -> Int {
   var size = 0, columns = 0
   for value in values {
     if value.counter_count(start, end) is none {
