@@ -186,3 +186,32 @@ test "--mark works with -o, and with --names" with scenarios {
       == CommandResult { stdout: "# Recorded lines 1-12\n" + blur_loop.replace("3", "12") }
   })
 }
+
+// Runs the command on a recording that's called r.py.
+fn run_on(recording: Str, command: Str = "r.py") -> CommandResult {
+  write_file("r.py", recording)
+  run_command(command)
+}
+
+const nine_undos = "canvas.undo()\n".repeat(9)
+
+test "a refusal prints no script, and leaves the recording as it was" with scenarios {
+  with_tool(() => {
+    expect run_on("canvas.clear()\ncanvas.dab(10, 20\n")
+      == CommandResult { exit_code: 1, stderr: "macrofold: r.py: line 2: '(' was never closed\n" }
+    expect run_on(nine_undos, "r.py -o ./r.py") == refusal
+    expect read_file("r.py") == nine_undos
+  })
+}
+
+test "a recording that can't be folded safely, or for less text, is printed as it is"
+    with scenarios {
+  with_tool(() => {
+    recording = each(
+      nine_undos + "canvas.run_preset(**locals())\n",
+      "from krita import *\n" + List.filled(3, "canvas.undo(12345678901)\n").join("\n\n\n"),
+    )
+
+    expect run_on(recording) == CommandResult { stdout: recording }
+  })
+}

@@ -899,3 +899,49 @@ test "and a steadily dragged path gets its counters" {
       + `f"M {10 + 3 * i},{20 + 5 * i} L {60 + 3 * i},{25 + 5 * i} L {35 + 3 * i},{70 + 5 * i} Z")`
       + "\n"
 }
+
+test "a class's body doesn't fold, though a method does, even with a range of its own" {
+  top = "class Wash:\n"
+    + "\tregister_tip(\"soft round\")\n".repeat(5)
+    + "\tdef paint(self, range):\n"
+  expect fold(top + "\t\tcanvas.undo()\n".repeat(9))
+    == top + "\t\tfor _ in __import__('builtins').range(9):\n\t\t\tcanvas.undo()\n"
+}
+
+test "floats only become a counter if it gives each of them exactly" {
+  source = rounds("document.active_layer.set_opacity(?0)", "0.1|0.2|0.30000000000000004|0.4")
+    + rounds("document.active_brush.set_flow(?0)", "0.1|0.2|0.3|0.4|0.5|0.6")
+  expect fold(source) == """
+    for opacity in [0.1, 0.2, 0.30000000000000004, 0.4]:
+        document.active_layer.set_opacity(opacity)
+    for i in range(6):
+        document.active_brush.set_flow((1 + i) / 10)
+
+    """
+}
+
+test "equal lists don't share a column, since the call may change one" {
+  source = ["[]", "[5]", "[5, 9]"].map(list => "document.active_layer.draw_path({list}, {list})\n")
+  expect fold(source.join("")) == """
+    for a, b in [([], []), ([5], [5]), ([5, 9], [5, 9])]:
+        document.active_layer.draw_path(a, b)
+
+    """
+}
+
+test "strings of no one padding stay whole, and a constant that's set stays out of a table" {
+  snaps = "Edge.LEFT = 4\n" + rounds("document.active_layer.snap_to(Edge.?0)", "TOP|LEFT|BASE")
+  expect named(rounds(`document.export_image("frame_?0.png")`, "7|07|007") + snaps)
+    == """
+      for a in ["frame_7.png", "frame_07.png", "frame_007.png"]:
+          document.export_image(a)
+
+      """
+      + snaps
+}
+
+test "a blank line inside a call's brackets counts as text" {
+  between = "f(\n)\n\n\n\n\n\n\n\n".repeat(6)
+  expect fold(between) == between
+  expect fold("f(\n\n\n\n\n\n\n\n)\n".repeat(6)).starts_with("for _ in range(6):\n")
+}
