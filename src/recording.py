@@ -68,8 +68,7 @@ def parse(source, with_names):
     private = PrivateNames(nodes)
     sections = text.sections(tree, private) if can_fold else []
     if with_names and sections and any(map(may_matter_to_names, chain(*levels))):
-        named_text = NamedSource(text, tree, private)
-        named_sections = named_text.sections(ConstantMarker(nodes, private).visit(tree), private)
+        named_sections = NamedSource(text, tree, nodes, private).sections(tree, private)
         for section, named in zip(sections, named_sections, strict=True):
             if named.lines != section.lines:
                 section.named_lines.extend(named.lines)
@@ -207,11 +206,9 @@ def parts_of(node):
     return [node.id, *reversed(attributes)] if isinstance(node, ast.Name) else None
 
 
-class NamedConstant(ast.Constant):
-    """Stands for a name such as `Blend.MULTIPLY`, which then counts as a literal. Its value is the last part."""
+class NamedConstants:
+    """Tells which names, such as `Blend.MULTIPLY`, count as literals with --names."""
 
-
-class ConstantMarker(ast.NodeTransformer):
     def __init__(self, nodes, private):
         self.private = private
         self.variables, self.attributes = set(), set()  # Those that anything but an import sets or deletes.
@@ -226,18 +223,13 @@ class ConstantMarker(ast.NodeTransformer):
                 case _:
                     self.variables |= private.both_ways(names_bound_by(node), node)
 
-    def is_constant(self, parts, node):
+    def is_constant(self, node):
+        is_candidate = (label_of(node) or "").isupper() and node.lineno == node.end_lineno
+        if not (is_candidate and (parts := parts_of(node))):
+            return False
         variables, attributes = (self.private.both_ways(names, node) for names in (parts, parts[1:] or parts))
         # Any object may be the one that the name leads through, and a module's variables are attributes too.
         return self.variables.isdisjoint(variables) and self.attributes.isdisjoint(attributes)
-
-    def visit_Name(self, node):
-        is_candidate = label_of(node).isupper() and node.lineno == node.end_lineno
-        if is_candidate and (parts := parts_of(node)) and self.is_constant(parts, node):
-            return ast.copy_location(NamedConstant(parts[-1]), node)
-        return self.generic_visit(node)
-
-    visit_Attribute = visit_Name
 
 
 def blocks_opened_by(node):
@@ -329,75 +321,81 @@ def items_of(node):
             return items
 
 
-def is_literal(node):
-    match node:
-        case ast.Constant():
-            return True
-        case ast.UnaryOp(ast.USub() | ast.UAdd(), ast.Constant(value)):
-            # There may be a comment after the sign, which a counter would lose.
-            return type(value) in (int, float) and node.lineno == node.end_lineno
-        case ast.List(ctx=ast.Store() | ast.Del()) | ast.Tuple(ctx=ast.Store() | ast.Del()):
-            return False
-    items = items_of(node)
-    return items is not None and all(is_literal(item) for item, _ in items)
+class LiteralFinder:
+    """Finds the literals that a variable could replace. A name counts as one if `is_constant` says so."""
 
+    def __init__(self, is_constant=lambda node: False):
+        self.is_constant = is_constant
 
-def literals_at(node, hole):
-    """Yields the node if it's a literal, and otherwise the literals inside it."""
-    if is_literal(node):
-        yield node, hole
-    else:
-        yield from literals_inside(node)
+    def is_literal(self, node):
+        match node:
+            case ast.Constant():
+                return True
+            case ast.UnaryOp(ast.USub() | ast.UAdd(), ast.Constant(value)):
+                # There may be a comment after the sign, which a counter would lose.
+                return type(value) in (int, float) and node.lineno == node.end_lineno
+            case ast.List(ctx=ast.Store() | ast.Del()) | ast.Tuple(ctx=ast.Store() | ast.Del()):
+                return False
+        if (items := items_of(node)) is None:
+            return self.is_constant(node)
+        return all(self.is_literal(item) for item, _ in items)
 
+    def at(self, node, hole):
+        """Yields the node if it's a literal, and otherwise the literals inside it."""
+        if self.is_literal(node):
+            yield node, hole
+        else:
+            yield from self.inside(node)
 
-def literals_at_bare(node, hole):
-    """The same, where a tuple may have no parentheses, and so can't be moved in one piece."""
-    return literals_inside(node) if isinstance(node, ast.Tuple) else literals_at(node, hole)
+    def at_bare(self, node, hole):
+        """The same, where a tuple may have no parentheses, and so can't be moved in one piece."""
+        return self.inside(node) if isinstance(node, ast.Tuple) else self.at(node, hole)
 
+    def inside(self, node):
+        """Yields each literal with its hole.
 
-def literals_inside(node):
-    """Yields the literals that a variable could replace.
-
-    It enters only the syntax that's listed. A lambda or a generator, for one, would read the variable too late.
-    """
-    match node:
-        case ast.Expr() | ast.Attribute() | ast.Await() | ast.Starred():
-            yield from literals_inside(node.value)
-        case ast.UnaryOp(ast.USub() | ast.UAdd(), NamedConstant()):
-            yield node.operand, Hole(None, True)
-        case ast.UnaryOp(ast.USub() | ast.UAdd()):
-            yield from literals_inside(node.operand)
-        case ast.Assign() | ast.AugAssign() | ast.AnnAssign() | ast.NamedExpr():
-            targets = node.targets if isinstance(node, ast.Assign) else [node.target]
-            for target in targets:
-                yield from literals_inside(target)
-            yield from literals_at_bare(node.value, named_hole(label_of(targets[0])))
-        case ast.Delete():
-            for target in node.targets:
-                yield from literals_inside(target)
-        case ast.Yield() | ast.YieldFrom():
-            yield from literals_at_bare(node.value, UNNAMED)
-        case ast.Subscript():
-            yield from literals_inside(node.value)
-            yield from literals_at_bare(node.slice, UNNAMED)
-        case ast.BinOp() | ast.UnaryOp() | ast.Slice() | ast.Compare() | ast.BoolOp() | ast.IfExp():
-            for child in ast.iter_child_nodes(node):
-                yield from literals_at(child, Hole(None, isinstance(node, ast.BinOp | ast.UnaryOp)))
-        case ast.Call():
-            yield from literals_inside(node.func)
-            label = label_of(node.func) or ""
-            is_setter = len(node.args) == 1 and label.lower().startswith("set")
-            for argument in node.args:
-                yield from literals_at(argument, named_hole(label[3:]) if is_setter else UNNAMED)
-            for argument in node.keywords:
-                yield from literals_at(argument.value, named_hole(argument.arg))
-        case _:
-            for item, hole in items_of(node) or []:
-                yield from literals_at(item, hole)
+        It enters only the syntax that's listed. A lambda or a generator, for one, would read a variable too late.
+        """
+        match node:
+            case ast.Expr() | ast.Attribute() | ast.Await() | ast.Starred():
+                yield from self.inside(node.value)
+            case ast.UnaryOp(ast.USub() | ast.UAdd(), operand) if self.is_constant(operand):
+                yield operand, Hole(None, True)
+            case ast.UnaryOp(ast.USub() | ast.UAdd()):
+                yield from self.inside(node.operand)
+            case ast.Assign() | ast.AugAssign() | ast.AnnAssign() | ast.NamedExpr():
+                targets = node.targets if isinstance(node, ast.Assign) else [node.target]
+                for target in targets:
+                    yield from self.inside(target)
+                yield from self.at_bare(node.value, named_hole(label_of(targets[0])))
+            case ast.Delete():
+                for target in node.targets:
+                    yield from self.inside(target)
+            case ast.Yield() | ast.YieldFrom():
+                yield from self.at_bare(node.value, UNNAMED)
+            case ast.Subscript():
+                yield from self.inside(node.value)
+                yield from self.at_bare(node.slice, UNNAMED)
+            case ast.BinOp() | ast.UnaryOp() | ast.Slice() | ast.Compare() | ast.BoolOp() | ast.IfExp():
+                for child in ast.iter_child_nodes(node):
+                    yield from self.at(child, Hole(None, isinstance(node, ast.BinOp | ast.UnaryOp)))
+            case ast.Call():
+                yield from self.inside(node.func)
+                label = label_of(node.func) or ""
+                is_setter = len(node.args) == 1 and label.lower().startswith("set")
+                for argument in node.args:
+                    yield from self.at(argument, named_hole(label[3:]) if is_setter else UNNAMED)
+                for argument in node.keywords:
+                    yield from self.at(argument.value, named_hole(argument.arg))
+            case _:
+                for item, hole in items_of(node) or []:
+                    yield from self.at(item, hole)
 
 
 def number_of(node):
     """The literal's value, if a counter could produce it. None can produce -0.0 or a bool."""
+    if isinstance(node, ast.Name | ast.Attribute):
+        return None  # It's a named constant.
     value = ast.literal_eval(node)
     if type(value) is int:
         units, places = value, 0
@@ -413,8 +411,8 @@ def number_of(node):
 class Source:
     """The recording's bytes, since ast counts columns in bytes. Rows are counted from 0."""
 
-    def __init__(self, data, strings):
-        self.data, self.strings = data, strings
+    def __init__(self, data, strings, finder=LiteralFinder()):
+        self.data, self.strings, self.finder = data, strings, finder
         self.atoms = {}  # By their text, since most come many times.
         body = data.removeprefix(codecs.BOM_UTF8)
         self.rows = body.splitlines()
@@ -508,7 +506,7 @@ class Source:
         return Line(start, end, not statements, *self.cut_out(start, end, literals))
 
     def holes_in(self, statement):
-        return [(node, hole) for node, hole in literals_inside(statement) if not self.touches_keyword(node)]
+        return [(node, hole) for node, hole in self.finder.inside(statement) if not self.touches_keyword(node)]
 
     def touches_keyword(self, node):
         """Whether a name in its place would run into another word, as in `1if x else"a"`."""
@@ -538,8 +536,8 @@ class Source:
 class NamedSource(Source):
     """The recording as --names sees it."""
 
-    def __init__(self, plain, tree, private):
-        super().__init__(plain.data, plain.strings)
+    def __init__(self, plain, tree, nodes, private):
+        super().__init__(plain.data, plain.strings, LiteralFinder(NamedConstants(nodes, private).is_constant))
         self.mentions = numbered_variables_in(tree, private)
         self.set_once = {
             name for name, nodes in self.mentions.items() if not any(type(node.ctx) is ast.Store for node in nodes[1:])
@@ -556,8 +554,7 @@ class NamedSource(Source):
         return holes + [(node, UNNAMED) for node in names if node.id in self.mentions]
 
     def literal(self, node):
-        if isinstance(node, ast.Name):
-            mentions = self.mentions[node.id]
+        if isinstance(node, ast.Name) and (mentions := self.mentions.get(node.id)):
             span = Span(self.start(mentions[0]), self.end(mentions[-1]))
             return Literal.variable(Variable(self.text(self.start(node), self.end(node)), node.id.rstrip(DIGITS), span))
         if type(node) is ast.Constant and isinstance(node.value, str) and not COLOR.fullmatch(node.value):
