@@ -9,6 +9,7 @@ import re
 import sys
 import tokenize
 import warnings
+from collections import namedtuple
 from decimal import Decimal
 from itertools import accumulate, chain
 
@@ -63,22 +64,32 @@ def parse(source, with_names):
     # Literals are most of a recording, and have no names.
     nodes = [node for node in chain(*levels) if type(node) not in (ast.Constant, ast.Tuple, ast.List, ast.Load)]
     can_fold = len(levels) + ROOM_FOR_LOOPS <= MAX_LEVELS and not any(map(reaches_any_name, nodes))
-    text = Source(source.encode(), find_strings(chain(*levels)))
+    text = Source(source.encode(), chain(*levels))
     read, bound = names_in(nodes)
     private = PrivateNames(nodes)
-    sections = text.sections(tree, private) if can_fold else []
-    if with_names and sections and any(map(may_matter_to_names, chain(*levels))):
-        named_sections = NamedSource(text, tree, nodes, private).sections(tree, private)
-        for section, named in zip(sections, named_sections, strict=True):
-            if named.lines != section.lines:
-                section.named_lines.extend(named.lines)
-
+    stretches = stretches_in(text, tree) if can_fold else []
+    needs_names = with_names and stretches and any(map(may_matter_to_names, chain(*levels)))
+    plain_reader = LineReader(text)
+    named_reader = NamedLineReader(text, tree, nodes, private) if needs_names else None
     return Recording(
-        sections=sections,
+        sections=[section_of(stretch, plain_reader, named_reader, private) for stretch in stretches],
         names=sorted({*read, *bound, *private.spellings, *keyword.kwlist, *BUILTINS}),
         builtins_prefix=builtins_prefix(bound),
-        import_at=None if LOOP_BUILTINS & (read | bound) else text.after_star_imports(tree),
+        import_at=None if LOOP_BUILTINS & (read | bound) else after_star_imports(text, tree),
         line_break=text.line_break(),
+    )
+
+
+def section_of(stretch, plain_reader, named_reader, private):
+    lines = list(map(plain_reader.line, stretch))
+    named_lines = list(map(named_reader.line, stretch)) if named_reader else lines
+    statements = [statement for movable in stretch for statement in movable.statements]
+    return Section(
+        indent=stretch[0].indent,
+        lines=lines,
+        named_lines=[] if named_lines == lines else named_lines,
+        max_depth=min(movable.max_depth for movable in stretch),
+        private_prefix=private.prefixes.get(statements[-1], "") if statements else "",
     )
 
 
@@ -281,16 +292,6 @@ def is_action(statement):
     return isinstance(statement, ast.Assign | ast.AugAssign | ast.AnnAssign | ast.Delete)
 
 
-def find_strings(nodes):
-    """Returns the rows that begin inside a string, and the column where each row's last constant ends."""
-    inside, ends = set(), {}
-    for node in nodes:
-        if isinstance(node, ast.Constant | ast.JoinedStr):
-            inside.update(range(node.lineno, node.end_lineno))
-            ends[node.end_lineno - 1] = max(ends.get(node.end_lineno - 1, 0), node.end_col_offset)
-    return inside, ends
-
-
 def named_hole(word):
     """A hole that's named after the last word of `setBrushSize` or `brush_size`."""
     words = re.findall("[A-Z]?[a-z]+[0-9]*|[A-Z]+[0-9]*(?![a-z])", word or "")
@@ -411,12 +412,18 @@ def number_of(node):
 class Source:
     """The recording's bytes, since ast counts columns in bytes. Rows are counted from 0."""
 
-    def __init__(self, data, strings, finder=LiteralFinder()):
-        self.data, self.strings, self.finder = data, strings, finder
-        self.atoms = {}  # By their text, since most come many times.
+    def __init__(self, data, nodes):
+        self.data = data
         body = data.removeprefix(codecs.BOM_UTF8)
         self.rows = body.splitlines()
         self.row_starts = list(accumulate(map(len, body.splitlines(True)), initial=len(data) - len(body)))
+        self.rows_in_strings = set()  # Those that begin inside one.
+        self.constant_ends = {}  # The column where each row's last constant ends. A # after that begins a comment.
+        for node in nodes:
+            if isinstance(node, ast.Constant | ast.JoinedStr):
+                row = node.end_lineno - 1
+                self.rows_in_strings.update(range(node.lineno, node.end_lineno))
+                self.constant_ends[row] = max(self.constant_ends.get(row, 0), node.end_col_offset)
 
     def line_break(self):
         found = re.search(rb"\r\n|\n|\r", self.data)
@@ -431,113 +438,129 @@ class Source:
     def end(self, node):
         return self.row_starts[node.end_lineno - 1] + node.end_col_offset
 
+    def text_of(self, node):
+        return self.text(self.start(node), self.end(node))
+
     def indent(self, row):
         return re.match(rb"\s*", self.rows[row])[0].decode()
 
-    def sections(self, tree, private):
-        in_strings, string_ends = self.strings
-        movable = {
-            group[0].lineno - 1: (group, max_depth)
-            for block, max_depth in blocks_in(tree)
-            for group in logical_lines(block)
-            if self.is_movable(group, in_strings) and not self.is_continued(group[0].lineno - 2, string_ends)
-        }
-
-        sections, current, row = [], None, 0
-        while row < len(self.rows):
-            statements, max_depth = movable.get(row, ([], MAX_BLOCKS))
-            last_row = statements[-1].end_lineno - 1 if statements else row
-            is_comment = self.is_plain_comment(row) and row not in in_strings
-            if statements or (is_comment and not self.is_continued(row - 1, string_ends)):
-                if current is None or current.indent != self.indent(row):
-                    current = Section(self.indent(row), [], [], MAX_BLOCKS, "")
-                    sections.append(current)
-                current.lines.append(self.line(row, last_row, statements))
-                if statements:  # A comment doesn't say which block it's in.
-                    max_depth, prefix = min(max_depth, current.max_depth), private.prefixes.get(statements[0], "")
-                    current = sections[-1] = Section(current.indent, current.lines, [], max_depth, prefix)
-            elif self.rows[row].strip():
-                current = None
-            row = last_row + 1
-        return sections
-
-    def after_star_imports(self, tree):
-        """Where the line after the last `import *` begins, or None if there's none or a block has one."""
-        stars = [at for at, statement in enumerate(tree.body) if is_star_import(statement)]
-        if not stars or len(stars) < sum(map(is_star_import, ast.walk(tree))):
-            return None
-
-        # Semicolons and backslashes may carry its line on.
-        (_, string_ends), row = self.strings, tree.body[stars[-1]].lineno - 1
-        for statement in tree.body[stars[-1] :]:
-            if statement.lineno - 1 > row:
-                break
-            row = statement.end_lineno - 1
-            while self.is_continued(row, string_ends):
-                row += 1
-        return self.row_starts[row + 1]
-
-    def is_plain_comment(self, row):
-        """A #! line and a coding line aren't, since they only work at the top."""
-        text = self.rows[row]
-        is_directive = row < 2 and (text.startswith(b"#!") or re.search(rb"coding[:=]", text))
-        return text.lstrip().startswith(b"#") and not is_directive
-
-    def is_continued(self, row, string_ends):
+    def is_continued(self, row):
         """Whether a backslash joins this row to the next. One that ends a comment doesn't."""
-        return row >= 0 and self.rows[row].endswith(b"\\") and b"#" not in self.rows[row][string_ends.get(row, 0) :]
+        if row < 0 or not self.rows[row].endswith(b"\\"):
+            return False
+        return b"#" not in self.rows[row][self.constant_ends.get(row, 0) :]
 
-    def is_movable(self, statements, in_strings):
-        """Whether these are actions that have their rows to themselves, and can be indented."""
-        first, last = statements[0], statements[-1]
-        row = first.lineno - 1
-        return (
-            all(map(is_action, statements))
-            and first.col_offset == len(self.indent(row))
-            and STATEMENT_TAIL.fullmatch(self.rows[last.end_lineno - 1], last.end_col_offset)
-            and in_strings.isdisjoint(range(row, last.end_lineno))
-            and has_room_for_brackets(self.rows[row : last.end_lineno])
-        )
 
-    def line(self, row, last_row, statements):
-        start = self.row_starts[row] + len(self.indent(row))
-        end = self.row_starts[last_row] + len(self.rows[last_row])
-        literals = [found for statement in statements for found in self.holes_in(statement)]
-        return Line(start, end, not statements, *self.cut_out(start, end, literals))
+def after_star_imports(source, tree):
+    """Where the line after the last `import *` begins, or None if there's none or a block has one."""
+    stars = [at for at, statement in enumerate(tree.body) if is_star_import(statement)]
+    if not stars or len(stars) < sum(map(is_star_import, ast.walk(tree))):
+        return None
+
+    # Semicolons and backslashes may carry its line on.
+    row = tree.body[stars[-1]].lineno - 1
+    for statement in tree.body[stars[-1] :]:
+        if statement.lineno - 1 > row:
+            break
+        row = statement.end_lineno - 1
+        while source.is_continued(row):
+            row += 1
+    return source.row_starts[row + 1]
+
+
+# A line that a loop could hold, and how many loops could nest there. A comment has no statements.
+Movable = namedtuple("Movable", "row last_row indent statements max_depth")
+
+
+def stretches_in(source, tree):
+    """Returns a list of Movables for each section. They have one indent, and only blank rows between them."""
+    actions = {movable.row: movable for movable in movable_actions(source, tree)}
+    stretches, open_indent, row = [], None, 0
+    while row < len(source.rows):
+        if movable := actions.get(row) or movable_comment(source, row):
+            if movable.indent != open_indent:
+                stretches.append([])
+            stretches[-1].append(movable)
+            open_indent, row = movable.indent, movable.last_row
+        elif source.rows[row].strip():
+            open_indent = None
+        row += 1
+    return stretches
+
+
+def movable_actions(source, tree):
+    """Yields the logical lines of actions that have their rows to themselves, and can be indented."""
+    for block, max_depth in blocks_in(tree):
+        for statements in logical_lines(block):
+            first, last = statements[0], statements[-1]
+            row, last_row = first.lineno - 1, last.end_lineno - 1
+            if (
+                all(map(is_action, statements))
+                and first.col_offset == len(indent := source.indent(row))
+                and not source.is_continued(row - 1)
+                and STATEMENT_TAIL.fullmatch(source.rows[last_row], last.end_col_offset)
+                and source.rows_in_strings.isdisjoint(range(row, last_row + 1))
+                and has_room_for_brackets(source.rows[row : last_row + 1])
+            ):
+                yield Movable(row, last_row, indent, statements, max_depth)
+
+
+def movable_comment(source, row):
+    """Returns None unless the row is just a comment. A #! line and a coding line only work at the top."""
+    text = source.rows[row]
+    if not text.lstrip().startswith(b"#") or row in source.rows_in_strings or source.is_continued(row - 1):
+        return None
+    if row < 2 and (text.startswith(b"#!") or re.search(rb"coding[:=]", text)):
+        return None
+    return Movable(row, row, source.indent(row), [], MAX_BLOCKS)  # A comment doesn't say which block it's in.
+
+
+class LineReader:
+    """Makes a Line of a Movable, by cutting its literals out."""
+
+    def __init__(self, source, finder=LiteralFinder()):
+        self.source, self.finder = source, finder
+        self.atoms = {}  # By their text, since most come many times.
+
+    def line(self, movable):
+        start = self.source.row_starts[movable.row] + len(movable.indent)
+        end = self.source.row_starts[movable.last_row] + len(self.source.rows[movable.last_row])
+        literals = [found for statement in movable.statements for found in self.holes_in(statement)]
+        return Line(start, end, not movable.statements, *self.cut_out(start, end, literals))
 
     def holes_in(self, statement):
         return [(node, hole) for node, hole in self.finder.inside(statement) if not self.touches_keyword(node)]
 
     def touches_keyword(self, node):
         """Whether a name in its place would run into another word, as in `1if x else"a"`."""
-        start, end = self.start(node), self.end(node)
-        return self.data[start - 1 : start].isalpha() or self.data[end : end + 1].isalpha()
+        start, end = self.source.start(node), self.source.end(node)
+        return self.source.data[start - 1 : start].isalpha() or self.source.data[end : end + 1].isalpha()
 
     def cut_out(self, start, end, literals):
-        """Splits a stretch of the source into a template and the literals that fill it."""
-        template, values = Template([], []), []
-        for node, hole in sorted(literals, key=lambda found: self.start(found[0])):
-            template.pieces.append(self.text(start, self.start(node)))
+        """Splits some of the source into a template and the literals that fill it."""
+        source, template, values = self.source, Template([], []), []
+        for node, hole in sorted(literals, key=lambda found: source.start(found[0])):
+            template.pieces.append(source.text(start, source.start(node)))
             template.holes.append(hole)
             values.append(self.literal(node))
-            start = self.end(node)
-        template.pieces.append(self.text(start, end))
+            start = source.end(node)
+        template.pieces.append(source.text(start, end))
         return template, values
 
     def literal(self, node):
-        start, end, items = self.start(node), self.end(node), items_of(node)
+        start, end, items = self.source.start(node), self.source.end(node), items_of(node)
         if items is None:
-            if (text := self.text(start, end)) not in self.atoms:
+            if (text := self.source.text(start, end)) not in self.atoms:
                 self.atoms[text] = Literal.atom(text, number_of(node))
             return self.atoms[text]
         return Literal.container(*self.cut_out(start, end, items), not isinstance(node, ast.Tuple))
 
 
-class NamedSource(Source):
-    """The recording as --names sees it."""
+class NamedLineReader(LineReader):
+    """Reads a line as --names sees it."""
 
-    def __init__(self, plain, tree, nodes, private):
-        super().__init__(plain.data, plain.strings, LiteralFinder(NamedConstants(nodes, private).is_constant))
+    def __init__(self, source, tree, nodes, private):
+        super().__init__(source, LiteralFinder(NamedConstants(nodes, private).is_constant))
         self.mentions = numbered_variables_in(tree, private)
         self.set_once = {
             name for name, nodes in self.mentions.items() if not any(type(node.ctx) is ast.Store for node in nodes[1:])
@@ -555,10 +578,10 @@ class NamedSource(Source):
 
     def literal(self, node):
         if isinstance(node, ast.Name) and (mentions := self.mentions.get(node.id)):
-            span = Span(self.start(mentions[0]), self.end(mentions[-1]))
-            return Literal.variable(Variable(self.text(self.start(node), self.end(node)), node.id.rstrip(DIGITS), span))
+            span = Span(self.source.start(mentions[0]), self.source.end(mentions[-1]))
+            return Literal.variable(Variable(self.source.text_of(node), node.id.rstrip(DIGITS), span))
         if type(node) is ast.Constant and isinstance(node.value, str) and not COLOR.fullmatch(node.value):
-            recorded = self.text(self.start(node), self.end(node))
+            recorded = self.source.text_of(node)
             pieces, digit_runs = cut_at_digits(recorded)
             if digit_runs and LONE_STRING.fullmatch(recorded):
                 return Literal.numbered_text(Wording(recorded, pieces), digit_runs)
