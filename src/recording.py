@@ -1,20 +1,19 @@
 """The Python side of recording.stet: finds the lines that a loop could hold, and their literals."""
 import ast
-import builtins
 import codecs
 import gc
-import keyword
 import math
 import re
 import sys
-import tokenize
 import warnings
 from collections import namedtuple
 from decimal import Decimal
 from itertools import accumulate, chain
 
-from stet import Hole, InvalidPython, Line, Literal, MisleadingEncoding, Number, Recording, Section, Span
-from stet import Template, Variable, Wording
+from parsing import codings, limits, loop_builtins, names
+from parsing.limits import MAX_BLOCKS, blocks_in, has_room_for_brackets
+from parsing.names import names_at, names_bound_by
+from stet import Hole, Line, Literal, Number, Recording, Section, Span, Template, Variable, Wording
 
 # A path such as "C:\Work" makes the parser warn, which is no concern of this tool.
 warnings.simplefilter("ignore")
@@ -26,12 +25,7 @@ sys.setrecursionlimit(15_000)
 gc.set_threshold(1_000_000)
 
 UNITS_LIMIT = 10**18  # The range of Units in recording.stet.
-MAX_BLOCKS, MAX_INDENTS, MAX_BRACKETS, MAX_LEVELS = 20, 99, 200, 3000  # Python's limits on nesting.
-ROOM_FOR_LOOPS = 100  # More brackets, and levels of the tree, than 20 loops can put around a value.
 STATEMENT_TAIL = re.compile(rb"\s*;?\s*(#.*)?")
-CODING_LINE = re.compile(  # This is PEP 263.
-    r"\ufeff?(?:[ \t\f]*(?:#[^\r\n]*)?(?:\r\n|\r|\n))??[ \t\f]*#[^\r\n]*?coding[:=][ \t]*([-\w.]+)", re.ASCII
-)
 LONE_STRING = re.compile(r"""[rR]?('{3}|"{3}|'|")(?:\\.|(?!\1)[^\\])*\1""")
 COLOR = re.compile("#[0-9a-fA-F]+")
 # These find a string's digits and braces, and pass over any that are in an escape.
@@ -39,43 +33,29 @@ RAW_TOKEN = re.compile("(?P<digits>[0-9]+)|(?P<brace>[{}])")
 TOKEN = re.compile(r"\\(?:N\{.*?\}|x..|u.{4}|U.{8}|[0-7]{1,3}|[^{}])|" + RAW_TOKEN.pattern)
 DIGITS = "0123456789"
 MAX_DIGITS = 4300  # Python reads no longer int.
-LOOP_BUILTINS = {"range", "enumerate"}
-# Python adds the last few as it starts, though not in this sandbox.
-BUILTINS = {*dir(builtins), "copyright", "credits", "exit", "help", "license", "quit"}
 UNNAMED = Hole(None, False)
-TOO_DEEP = "it's nested too deeply for Python"
 
 
 def parse(source, with_names):
-    if (coding := CODING_LINE.match(source)) and can_mislead(coding[1], source):
-        raise MisleadingEncoding(coding[1])
-
-    try:
-        tree = ast.parse(source.removeprefix("\ufeff"))
-    except SyntaxError as error:
-        raise InvalidPython(error.lineno, error.msg)
-    except (MemoryError, RecursionError):
-        raise InvalidPython(None, TOO_DEEP)
-
-    levels = levels_in(tree)
-    if len(levels) > MAX_LEVELS:
-        raise InvalidPython(None, TOO_DEEP)
+    codings.refuse_if_misleading(source)
+    tree, levels = limits.parse_within_limits(source)
 
     # Literals are most of a recording, and have no names.
     nodes = [node for node in chain(*levels) if type(node) not in (ast.Constant, ast.Tuple, ast.List, ast.Load)]
-    can_fold = len(levels) + ROOM_FOR_LOOPS <= MAX_LEVELS and not any(map(reaches_any_name, nodes))
+    read, bound = names.names_in(nodes)
+    private = names.PrivateNames(nodes)
+
     text = Source(source.encode(), chain(*levels))
-    read, bound = names_in(nodes)
-    private = PrivateNames(nodes)
+    can_fold = limits.has_room_for_levels(levels) and not any(map(names.reaches_any_name, nodes))
     stretches = stretches_in(text, tree) if can_fold else []
     needs_names = with_names and stretches and any(map(may_matter_to_names, chain(*levels)))
     plain_reader = LineReader(text)
     named_reader = NamedLineReader(text, tree, nodes, private) if needs_names else None
     return Recording(
         sections=[section_of(stretch, plain_reader, named_reader, private) for stretch in stretches],
-        names=sorted({*read, *bound, *private.spellings, *keyword.kwlist, *BUILTINS}),
-        builtins_prefix=builtins_prefix(bound),
-        import_at=None if LOOP_BUILTINS & (read | bound) else after_star_imports(text, tree),
+        names=names.taken_names(read, bound, private),
+        builtins_prefix=loop_builtins.builtins_prefix(bound),
+        import_at=loop_builtins.place_for_import(text, tree, read | bound),
         line_break=text.line_break(),
     )
 
@@ -91,121 +71,6 @@ def section_of(stretch, plain_reader, named_reader, private):
         max_depth=min(movable.max_depth for movable in stretch),
         private_prefix=private.prefixes.get(statements[-1], "") if statements else "",
     )
-
-
-def can_mislead(encoding, source):
-    """Whether ASCII text might mean something else in this encoding."""
-    try:
-        decoder = codecs.getincrementaldecoder(encoding)
-    except LookupError:
-        return False  # It may be another system's code page, as mbcs is.
-
-    try:
-        b" ".decode(encoding)  # This fails for a codec that isn't for text.
-        # A decoder holds back a byte that may begin an escape, as + does in utf-7.
-        if any(decoder().decode(bytes([byte])) != chr(byte) for byte in range(128)):
-            return True
-    except (LookupError, UnicodeError):
-        return True
-
-    # In gbk and its like, ASCII only changes where it's read as the end of another character.
-    try:
-        return source.encode().decode(encoding).encode("ascii", "ignore") != source.encode("ascii", "ignore")
-    except UnicodeError:
-        return False  # Python can't run this recording, so it has no calls to change.
-
-
-def levels_in(tree):
-    """The nodes at each depth, from the top."""
-    levels, nodes = [], [tree]
-    while nodes:
-        levels.append(nodes)
-        nodes = [child for node in nodes if type(node) is not ast.Constant for child in ast.iter_child_nodes(node)]
-    return levels
-
-
-def has_room_for_brackets(rows):
-    """Whether a statement's values could go inside more brackets, in a table or a counter."""
-    limit = MAX_BRACKETS - ROOM_FOR_LOOPS
-    if sum(row.count(bracket) for row in rows for bracket in b"([{") <= limit:
-        return True  # Most lines are this simple.
-    signs = re.findall(r"""[][(){}'"#]""", b"".join(rows).decode())
-    if not {*signs}.isdisjoint("'\"#"):  # Some brackets may be in strings or comments.
-        tokens = tokenize.generate_tokens((row.decode().lstrip() + "\n" for row in rows).__next__)
-        signs = (token.string for token in tokens if token.type == tokenize.OP)
-    return max(accumulate(((sign in "([{") - (sign in ")]}") for sign in signs), initial=0)) <= limit
-
-
-def builtins_prefix(bound):
-    # There's no telling what `import *` brings. From threading, it's an `enumerate`.
-    if bound.isdisjoint({*LOOP_BUILTINS, "*"}):
-        return ""
-    # Any builtin function leads back to its module.
-    return "__build_class__.__self__." if "__import__" in bound else "__import__('builtins')."
-
-
-def is_star_import(node):
-    return isinstance(node, ast.ImportFrom) and node.names[0].name == "*"
-
-
-def reaches_any_name(node):
-    """Whether this could see or set a loop's variable, whatever that's called."""
-    match node:
-        case ast.Name(name):
-            return name in ("eval", "exec", "globals", "locals")
-        case ast.Call(ast.Name(name), args=[]):
-            return name in ("vars", "dir")
-    return False
-
-
-def names_in(nodes):
-    """Returns the names that are read, and those that are given a meaning."""
-    read, bound = set(), set()
-    for node in nodes:
-        if isinstance(node, ast.Name) and isinstance(node.ctx, ast.Load):
-            read.add(node.id)
-        else:
-            bound.update(names_bound_by(node))
-    return read, bound
-
-
-def names_bound_by(node):
-    match node:
-        case ast.Name(ctx=ast.Load()):
-            return []
-        case ast.Constant() | ast.Attribute() | ast.keyword():
-            return []  # Their strings aren't variables, so `size=size` is allowed.
-        case ast.Global() | ast.Nonlocal():
-            return node.names
-    return [value.partition(".")[0] for _, value in ast.iter_fields(node) if isinstance(value, str)]
-
-
-def names_at(node):
-    return [node.id] if isinstance(node, ast.Name) else names_bound_by(node)
-
-
-class PrivateNames:
-    """Inside `class A`, Python reads the name `__x` as `_A__x`. That `_A` is the prefix."""
-
-    def __init__(self, nodes):
-        self.prefixes = {}  # For each node in a class. Inner classes come later, and so prevail.
-        for node in nodes:
-            if isinstance(node, ast.ClassDef):
-                owner = node.name.lstrip("_")
-                for statement in node.body:
-                    self.prefixes.update(dict.fromkeys(ast.walk(statement), owner and f"_{owner}"))
-
-        self.spellings = {}  # For each name in full, how it's written.
-        for node in nodes if self.prefixes else []:
-            for name in names_at(node):
-                self.spellings.setdefault(self.in_full(name, node), set()).add(name)
-
-    def in_full(self, name, node):
-        is_private = name.startswith("__") and not name.endswith("__")
-        return self.prefixes.get(node, "") + name if is_private else name
-
-    def both_ways(self, names, node):
-        return {*names, *(self.in_full(name, node) for name in names)}
 
 
 def parts_of(node):
@@ -241,38 +106,6 @@ class NamedConstants:
         variables, attributes = (self.private.both_ways(names, node) for names in (parts, parts[1:] or parts))
         # Any object may be the one that the name leads through, and a module's variables are attributes too.
         return self.variables.isdisjoint(variables) and self.attributes.isdisjoint(attributes)
-
-
-def blocks_opened_by(node):
-    """The most that a statement counts towards MAX_BLOCKS."""
-    match node:
-        case ast.For() | ast.AsyncFor() | ast.While():
-            return 1
-        case ast.With() | ast.AsyncWith():
-            return len(node.items)
-        case ast.Try() | ast.TryStar():
-            return 2 * bool(node.handlers) + bool(node.finalbody)
-    return 0
-
-
-def blocks_in(tree):
-    """Yields each list of statements, and how many loops could nest there.
-
-    It leaves out those in a class, where a loop's variable would become a member.
-    """
-    pending = [(tree, False, MAX_BLOCKS, MAX_INDENTS)]
-    while pending:
-        node, is_in_class, blocks, indents = pending.pop()
-        if isinstance(node, ast.ClassDef | ast.FunctionDef | ast.AsyncFunctionDef):
-            is_in_class, blocks = isinstance(node, ast.ClassDef), MAX_BLOCKS
-        blocks -= blocks_opened_by(node)
-        for field in ("body", "orelse", "finalbody", "handlers", "cases"):
-            children = getattr(node, field, [])
-            for child in children:
-                is_elif = isinstance(node, ast.If) and child.col_offset == node.col_offset
-                pending.append((child, is_in_class, blocks, indents if is_elif else indents - 1))
-            if children and isinstance(children[0], ast.stmt) and not is_in_class:
-                yield children, max(0, min(blocks, indents))
 
 
 def logical_lines(block):
@@ -449,23 +282,6 @@ class Source:
         if row < 0 or not self.rows[row].endswith(b"\\"):
             return False
         return b"#" not in self.rows[row][self.constant_ends.get(row, 0) :]
-
-
-def after_star_imports(source, tree):
-    """Where the line after the last `import *` begins, or None if there's none or a block has one."""
-    stars = [at for at, statement in enumerate(tree.body) if is_star_import(statement)]
-    if not stars or len(stars) < sum(map(is_star_import, ast.walk(tree))):
-        return None
-
-    # Semicolons and backslashes may carry its line on.
-    row = tree.body[stars[-1]].lineno - 1
-    for statement in tree.body[stars[-1] :]:
-        if statement.lineno - 1 > row:
-            break
-        row = statement.end_lineno - 1
-        while source.is_continued(row):
-            row += 1
-    return source.row_starts[row + 1]
 
 
 # A line that a loop could hold, and how many loops could nest there. A comment has no statements.
