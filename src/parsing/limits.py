@@ -6,7 +6,7 @@ from itertools import accumulate
 
 from stet import InvalidPython
 
-MAX_BLOCKS, MAX_INDENTS, MAX_BRACKETS, MAX_LEVELS = 20, 99, 200, 3000  # Python's limits on nesting.
+MAX_BLOCKS, MAX_INDENTS, MAX_BRACKETS, MAX_LEVELS = 20, 99, 200, 3000
 ROOM_FOR_LOOPS = 100  # More brackets, and levels of the tree, than 20 loops can put around a value.
 TOO_DEEP = "it's nested too deeply for Python"
 

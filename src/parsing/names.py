@@ -8,6 +8,7 @@ BUILTINS = {*dir(builtins), "copyright", "credits", "exit", "help", "license", "
 
 
 def taken_names(read, bound, private):
+    """Every name that a new variable mustn't take."""
     return sorted({*read, *bound, *private.spellings, *keyword.kwlist, *BUILTINS})
 
 
