@@ -1,6 +1,20 @@
 // Limits how long the search takes. Work is counted by the code that it goes through, and never by
 // the clock, so a recording gets the same script on any machine. A unit is roughly a nanosecond's.
+//
+// There are two limits, and neither would do alone. `body_budget` is for one run, and holds from
+// the start, so that a run with cycles at every scale tries just its best ones. But each body
+// that's tried has runs with budgets of their own, so that work multiplies. An `Effort` limits the
+// total.
 import ./code { Code }
+import ./runs { Run }
+
+const body_budget_per_item = 2
+const spare_body_budget = 1500
+
+// How many items the bodies that are tried within one run may have in all.
+pub fn body_budget(run: Run) -> Int {
+  body_budget_per_item * (run.end() - run.start) + spare_body_budget
+}
 
 const base_allowance = 14_000_000_000
 const allowance_per_line = 250_000
@@ -50,19 +64,8 @@ pub fn Effort.spend(edit self, job: Job, items: [Code]) {
 
 pub fn Effort.spend_on_estimates(edit self, count: Int) { @spent += estimate_cost * count }
 
-// Folding a loop's body before judging the loop costs by far the most, so it's the first to go.
-pub fn Effort.can_look_ahead(self) -> Bool { @spent < @allowance }
+// Whether the search may still fold this many levels of a loop's body before it judges the loop.
+// That costs by far the most, so it's the first to go.
+pub fn Effort.affords(self, lookahead: Size) -> Bool { lookahead == 0 or @spent < @allowance }
 
 pub fn Effort.is_exhausted(self) -> Bool { @spent >= @allowance + @reserve }
-
-// Like `List.filled_by`, but begins with the lowest ranks, so that the effort goes to those first.
-pub fn filled_by_rank<T>(ranks: [Int], item_at: fn(Size) -> T) -> List<T> {
-  var done = List<(Size, T)>(), items = List<T>()
-  for at in List.filled_by(ranks.size, at => at).sorted_by(at => ranks[at]) {
-    done.push((at, item_at(at)))
-  }
-
-  done.sort_by(each => each.0)
-  for (_, item) in take done { items.push(item) }
-  items
-}

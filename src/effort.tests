@@ -1,17 +1,6 @@
 import ./helpers { lines_of, plain_style }
 import ./search
 
-test "items are made in order of rank, and come back in their own order" {
-  var order = List<Size>()
-  items = filled_by_rank([5, -1, 5, 0], at => {
-    order.push(at)
-    10 * at
-  })
-
-  expect items == [0, 10, 20, 30]
-  expect order == [1, 3, 0, 2]
-}
-
 fn folded(source: Str, edit effort: Effort) -> Text {
   style = plain_style()
   search.fold(lines_of(source), style, edit effort).map(part => style.text_of(part.code)).join("\n")
@@ -55,5 +44,5 @@ test "a short nest gets its share, though a long dashed line comes first" {
 
   var ample = Effort(1_000_000_000, 0), scant = Effort(100_000_000, 0)
   expect folded(dashes(400, 7, 382) + nest, edit scant).ends_with(folded(nest, edit ample))
-  expect scant.is_exhausted() and ample.can_look_ahead()
+  expect scant.is_exhausted() and ample.affords(lookahead: 1)
 }

@@ -1,7 +1,8 @@
 // Turns a recording into a folded script, by replacing runs of its text with loops.
 import ./code { Code }
-import ./effort { Effort, filled_by_rank }
+import ./effort { Effort }
 import ./line_numbers
+import ./lists { filled_by_rank }
 import ./parts { Part }
 import ./recording { Line, Parser, Recording, Section }
 import ./render { Style }
@@ -76,6 +77,8 @@ fn plain_search(parsed: Recording) -> Searched {
   taken_names = Frozen.of(Set.of(parsed.names))
   lines = parsed.sections.map(section => section.lines.map(code.from_line))
   var effort = Effort.for_lines(lines.flat_map(each => each))
+
+  // Short sections go first, so that a long one can't use up their share of the effort.
   foldings = filled_by_rank(lines.map(each => Int(each.size)), number => {
     section = parsed.sections[number]
     is_below_import = parsed.import_at is some(at) and section.lines[0].start >= at

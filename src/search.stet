@@ -3,7 +3,8 @@ import ./alike
 import ./bodies
 import ./choice { Offer }
 import ./code { Code }
-import ./effort { Effort, filled_by_rank }
+import ./effort { Effort, body_budget }
+import ./lists { filled_by_rank }
 import ./parts { Part }
 import ./render { Style }
 import ./rounds { repeats_in }
@@ -14,11 +15,6 @@ import ./trends { Trend }
 
 // Each level multiplies the work. Deeper loops are still found, from the inside out.
 const max_lookahead = 2
-
-// The pixels of a slanted stroke have cycles at every scale, and so does each cycle's body. This
-// limits how many items the bodies that are tried within one run may have in all.
-const body_budget_per_item = 2
-const spare_body_budget = 1500
 
 // When runs are rolled eagerly, a steady round counts for this many of any other kind.
 const steady_weight = 4
@@ -87,7 +83,7 @@ fn fold_in_passes(
 ) -> List<Part> {
   var current = start
   loop {
-    affordable = if effort.can_look_ahead() { lookahead } else { 0 }
+    affordable = if effort.affords(lookahead) { lookahead } else { 0 }
     foldings = foldings_for(current, style, affordable, edit effort)
     if foldings.is_empty() { return current }
     current = with_best(current, foldings)
@@ -156,7 +152,8 @@ fn foldings_for(
   Pass { parts: current, items, style, lookahead }.foldings(edit effort)
 }
 
-// Short runs are tried first, and each repeat's first run before its others.
+// In case the effort runs out, short runs are tried first, and each repeat's first run before its
+// others.
 data Candidate { run: Run, can_cut: Bool, rank: Int }
 
 fn Pass.foldings(self, edit effort: Effort) -> List<Folding> {
@@ -171,7 +168,7 @@ fn Pass.foldings(self, edit effort: Effort) -> List<Folding> {
 
   found = filled_by_rank(candidates.map(each => each.rank), at => {
     Candidate { run, can_cut, .. } = candidates[at]
-    if @lookahead > 0 and not effort.can_look_ahead() { return List<Folding>() }
+    if not effort.affords(@lookahead) { return List<Folding>() }
     if can_cut { @foldings_within(run, edit effort) } else { @foldings_of([run], edit effort) }
   })
 
@@ -190,11 +187,10 @@ fn Pass.foldings_within(self, run: Run, edit effort: Effort) -> List<Folding> {
     outer_runs.extend(runs.longest_in(cycle).map(outer => run.regrouped(outer)))
   }
 
-  budget = body_budget_per_item * (run.end() - run.start) + spare_body_budget
-  outers = runs.affordable(outer_runs.keys(), budget)
+  // The outer runs with the most rounds are tried first, in case the effort runs out.
+  outers = runs.affordable(outer_runs.keys(), body_budget(run))
   found = filled_by_rank(outers.map(outer => -outer.rounds), at => {
-    can_go_on = if @lookahead > 0 { effort.can_look_ahead() } else { not effort.is_exhausted() }
-    if not can_go_on { return List<Folding>() }
+    if not effort.affords(@lookahead) or effort.is_exhausted() { return List<Folding>() }
     @folded_pieces(outers[at], trends.of_run(@items, outers[at]), [], edit effort)
   })
 
@@ -238,7 +234,7 @@ fn Pass.folding_of(self, run: Run, edit effort: Effort) -> Folding? {
 }
 
 fn Pass.nested_loop_of(self, run: Run, edit effort: Effort) -> Part? {
-  if @lookahead == 0 or run.period == 1 or not effort.can_look_ahead() { return none }
+  if @lookahead == 0 or run.period == 1 or not effort.affords(@lookahead) { return none }
   body = fold_lines(@items_in(run)[..run.period], @style.indented(), @lookahead - 1, edit effort)
   if body.size == run.period { return none }
   effort.spend(:rolling, @items_in(run))
