@@ -43,7 +43,7 @@ fn levels_after(
 
   // The orders share their work for as long as they agree.
   for chosen, agreeing in orders.group_by(order => chosen_runs(families, order, current.size)) {
-    level = rolled(current, chosen, style)
+    level = parts.with_rolled(current, chosen, style)
     if level.size < current.size {
       found.append([level] + levels_after(level, agreeing, style, edit effort))
     }
@@ -64,19 +64,6 @@ fn chosen_runs(families: [Family], order: Order, item_count: Size) -> List<Run> 
   }
 
   chosen.sorted_by(run => run.start)
-}
-
-// Leaves a run as it is if it can't be rolled.
-fn rolled(current: [Part], chosen: [Run], style: Style) -> List<Part> {
-  var level = List<Part>(), done = 0
-  for run in chosen {
-    part = Part.of_loop(current[run.start..run.end()], run.period, style) else continue
-    level.extend(current[done..run.start])
-    level.push(part)
-    done = run.end()
-  }
-
-  level + current[done..]
 }
 
 // Whole runs and their steady pieces are rivals, since a few values may be steady by chance.

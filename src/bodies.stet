@@ -33,7 +33,7 @@ fn deepened(part: Part, route: [Size], style: Style) -> Part? {
 
   paying = paying_runs(part, route, items.last_items(period), style)
   if not paying.is_empty() {
-    ways.push(parts.changed_at(part, route, style, each => with_rolled(each, paying, style)))
+    ways.push(parts.changed_at(part, route, style, each => with_inner_loops(each, paying, style)))
   }
 
   ways.filter_map(way => way).min_by(way => way.size)
@@ -73,7 +73,7 @@ fn paying_runs(part: Part, route: [Size], body: [Code], style: Style) -> List<Ru
   nest = parts.isolated(part, route, style) else return []
   var offers = List<Offer>()
   for id, run in suggested {
-    saving = saving_of(run, nest, route.map(_ => Size(0)), style) else continue
+    saving = saving_of(run, nest, parts.route_once_isolated(route), style) else continue
     offers.push(Offer { start: run.start, end: run.end(), saving, id })
   }
 
@@ -95,37 +95,26 @@ fn runs_in(body: [Code]) -> List<Run> {
 
 // The rest of the body is left out, since measuring it for each run would take quadratic time.
 fn saving_of(run: Run, nest: Part, route: [Size], style: Style) -> Int? {
-  written = try parts.changed_at(nest, route, style, each => narrowed(each, run, style))
+  written = try parts.changed_at(nest, route, style, each => {
+    parts.narrowed(each, style, round => copy round[run.start..run.end()])
+  })
+
   alone = Run { ..run, start: 0 }
-  rolled = try parts.changed_at(written, route, style, each => with_rolled(each, [alone], style))
+  rolled =
+    try parts.changed_at(written, route, style, each => with_inner_loops(each, [alone], style))
   written.size - rolled.size
 }
 
-// The loop with only this run of its body.
-fn narrowed(part: Part, kept: Run, style: Style) -> Part? {
+// Rolls the same runs in each round of the loop, or returns none if any can't be rolled.
+fn with_inner_loops(part: Part, inner_runs: [Run], style: Style) -> Part? {
   :rolled(period, run) = part.plan else return none
+  new_period = period - inner_runs.sum(inner => inner.end() - inner.start - 1)
   var rounds = List<Part>()
   for round in run.value.chunks(period) {
-    rounds.append(parts.in_place_of(round, round[kept.start..kept.end()]))
+    rolled = parts.with_rolled(round, inner_runs, style)
+    if rolled.size != new_period { return none }
+    rounds.append(rolled)
   }
 
-  Part.of_loop(rounds, kept.end() - kept.start, style)
-}
-
-// Rolls the same runs in each round of the loop. They have to be in order, and apart.
-fn with_rolled(part: Part, inner_runs: [Run], style: Style) -> Part? {
-  :rolled(period, run) = part.plan else return none
-  var rounds = List<Part>()
-  for round in run.value.chunks(period) {
-    var done = 0
-    for inner in inner_runs {
-      rounds.extend(round[done..inner.start])
-      rounds.push(try Part.of_loop(round[inner.start..inner.end()], inner.period, style))
-      done = inner.end()
-    }
-
-    rounds.extend(round[done..])
-  }
-
-  Part.of_loop(rounds, period - inner_runs.sum(inner => inner.end() - inner.start - 1), style)
+  Part.of_loop(rounds, new_period, style)
 }

@@ -4,6 +4,7 @@ import ./code { Code }
 import ./recording { Span }
 import ./render { Style }
 import ./roll
+import ./runs { Run }
 
 // Measuring a whole nest again for each of its loops takes quadratic time, so with more inner loops
 // than this, it's only done for those that don't pay by themselves.
@@ -34,6 +35,21 @@ pub fn Part.of_loop(run: [Part], period: Size, style: Style) -> Part? {
     depth,
     plan: :rolled(period, Frozen.of(copy run)),
   }
+}
+
+// Puts a loop in place of each run, or leaves it as it is if it can't be rolled. The runs have to
+// be in order, and apart.
+pub fn with_rolled(current: [Part], chosen: [Run], style: Style) -> List<Part> {
+  var rolled = List<Part>(), done = 0
+  for run in chosen {
+    part = Part.of_loop(current[run.start..run.end()], run.period, style) else continue
+    rolled.extend(current[done..run.start])
+    rolled.push(part)
+    done = run.end()
+  }
+
+  rolled.extend(current[done..])
+  rolled
 }
 
 // Folds each round as the first was folded into `body`, and then rolls the rounds.
@@ -99,24 +115,29 @@ fn trim_once(part: Part, style: Style) -> Part? {
 // Whether an inner loop would pay if the loops around it held nothing else.
 fn pays_alone(part: Part, route: [Size], style: Style) -> Bool {
   nest = isolated(part, route, style) else return false
-  other = unfolded_at(nest, route.map(_ => Size(0)), style) else return true
+  other = unfolded_at(nest, route_once_isolated(route), style) else return true
   nest.size < other.size
 }
 
 // The nest with nothing in it but the loop that `route` leads to.
 pub fn isolated(part: Part, route: [Size], style: Style) -> Part? {
   at = route.first() else return part
+  narrowed(part, style, round => [try isolated(round[at], route[1..], style)])
+}
+
+// The route to the same loop in its isolated nest, where it comes first in each body on the way.
+pub fn route_once_isolated(route: [Size]) -> List<Size> { List.filled(route.size, 0) }
+
+// The loop with only what `keep` makes of each round, which has to be as many parts each time.
+pub fn narrowed(part: Part, style: Style, keep: fn([Part]) -> List<Part>?) -> Part? {
   :rolled(period, run) = part.plan else return none
   var rounds = List<Part>()
-  for round in run.value.chunks(period) {
-    rounds.append(in_place_of(round, [try isolated(round[at], route[1..], style)]))
-  }
-
-  Part.of_loop(rounds, 1, style)
+  for round in run.value.chunks(period) { rounds.append(in_place_of(round, try keep(round))) }
+  Part.of_loop(rounds, rounds.size / (run.value.size / period), style)
 }
 
 // Lets some of a round be measured without the rest, and keep the round's variables as its own.
-pub fn in_place_of(round: [Part], take kept: List<Part>) -> List<Part> {
+fn in_place_of(round: [Part], take kept: List<Part>) -> List<Part> {
   if not kept.any(part => part.code.has_variables) { return kept }
   stretched(kept, Span {
     start: round[0].code.span.start,

@@ -127,16 +127,9 @@ fn roll_eagerly(current: [Part], style: Style) -> List<Part>? {
     }
   }
 
-  var rolled = List<Part>(), done = 0
-  for offer in choice.best_of(offers, current.size) {
-    part =
-      Part.of_loop(current[offer.start..offer.end], suggested[offer.id].period, style) else continue
-    rolled.extend(current[done..offer.start])
-    rolled.push(part)
-    done = offer.end
-  }
-
-  if done == 0 { none } else { rolled + current[done..] }
+  chosen = choice.best_of(offers, current.size).map(offer => suggested[offer.id])
+  rolled = parts.with_rolled(current, chosen, style)
+  if rolled.size < current.size { rolled } else { none }
 }
 
 // `lookahead` is how many levels of loop bodies are folded before a loop is measured.
