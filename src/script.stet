@@ -56,7 +56,7 @@ pub fn fold(source: Str, with_names: Bool = false, with_marks: Bool = false) -> 
   if with_names {
     // Shorter loops may need a longer import, or more comments.
     named = script_of(source, parsed, named_foldings(parsed, plain), with_marks)
-    if named.text.size < best.text.size and named.saving > best.saving { best = named }
+    if named.beats(best) { best = named }
   }
 
   folded = take best.text
@@ -118,6 +118,13 @@ fn differ_in_names(named_lines: [Code], section: Section) -> Bool {
 
 data Script { text: Text, saving: Int }
 
+// Neither test implies the other, since a dropped blank line shortens the text but saves nothing.
+// By size alone, blank lines could pay for the loops of --names. By saving alone, those could
+// lengthen the script, if the plain loops drop more blank lines.
+fn Script.beats(self, other: Script) -> Bool {
+  @text.size < other.text.size and @saving > other.saving
+}
+
 fn script_of(source: Str, parsed: Recording, foldings: [Folded], with_marks: Bool) -> Script {
   claim result.text.size < source.size or result.text == source
   claim any changes: [Replacement] {
@@ -126,17 +133,19 @@ fn script_of(source: Str, parsed: Recording, foldings: [Folded], with_marks: Boo
       and if with_marks { are_marked(changes, source, parsed) }
   }
 
-  changes = changes_to(source, parsed, foldings, with_marks)
-  text = splice(source, changes)
-  saving = source.size - text.size - changes.sum(change => change.blank_size)
+  var changes = changes_to(source, parsed, foldings, with_marks)
 
   // The import may cost more than the loops save.
-  if saving > 0 { Script { text, saving } } else { Script { text: splice(source, []), saving: 0 } }
+  saving = changes.sum(each => each.saving())
+  if saving <= 0 { changes = [] }
+  Script { text: splice(source, changes), saving: max(saving, 0) }
 }
 
 // New text for the bytes `start..end`. Of those, `blank_size` are blank lines, which don't count as
 // text saved.
 data Replacement { start: Size, end: Size, text: Text, blank_size: Size = 0 }
+
+fn Replacement.saving(self) -> Int { @end - @start - @blank_size - @text.size }
 
 data Loop { replacement: Replacement, code: Code }
 
@@ -252,11 +261,7 @@ fn loops_in(source: Str, parsed: Recording, foldings: [Folded], with_marks: Bool
 
   // The search leaves out the comments of --mark. It also takes all line breaks to be one size,
   // which a file with LF and CR LF doesn't have.
-  loops.retain(each => {
-    Replacement { start, end, text, blank_size } = each.replacement
-    text.size < end - start - blank_size
-  })
-
+  loops.retain(each => each.replacement.saving() > 0)
   loops
 }
 
@@ -306,12 +311,15 @@ fn blank_size_in(source: Str, run: [Line], indent: Str) -> Size {
 fn splice(source: Str, replacements: [Replacement]) -> Text {
   proved require every each in replacements { each.start <= each.end }
   claim result.bytes == spliced(source.bytes, replacements)
+  claim result.size <= source.size - replacements.sum(each => each.saving())
 
   var text = "", done = 0
   for at, replacement in replacements {
     invariant every end in done..=source.size {
       spliced(source.bytes[..end], replacements[..at]) == text.bytes + source.bytes[done..end]
     }
+
+    invariant text.size <= done - replacements[..at].sum(each => each.saving())
 
     text.add(source[done..replacement.start])
     text.add(replacement.text)
