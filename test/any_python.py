@@ -5,13 +5,12 @@ They can't be run, so it's the program's own final check that compares the calls
 A steady number also has to become a counter, in each place where the grammar has one.
 """
 import ast
-import os
 import random
 import re
-import subprocess
 import sys
 import warnings
-from pathlib import Path
+
+from helpers.program import folded
 
 warnings.simplefilter("ignore")
 
@@ -164,8 +163,7 @@ def check_counters():
         for form in forms for at in range(len(form)) if form[at] == "?"
     )))
     runs = [[statement.replace("?", str(number)) for number in range(7001, 7009)] for statement in statements]
-    Path("recording.py").write_text("".join(map(in_function, runs)))
-    scripts = subprocess.check_output([os.environ["PROGRAM"], "recording.py"], text=True).split("async def")[1:]
+    scripts = folded("".join(map(in_function, runs))).decode().split("async def")[1:]
     missed = [statement for statement, script in zip(statements, scripts, strict=True) if "7008" in script]
     assert not missed, f"{len(missed)} of {len(statements)} numbers didn't become counters, as in {missed[::50]}"
 
@@ -175,19 +173,13 @@ def check_neighbors():
     rng, rounds = random.Random(0), [f"# c\n{WITNESS}\n" * 9, f"{WITNESS}\n# c\n" * 9]
     lines = [random_rounds(rng, form, 1)[0] + end for form in STATEMENTS for end in ["", ";", " \\", "; \\"]]
     pieces = list(filter(is_python, (f"{line}\n{run}pass\n" for line in lines for run in rounds)))
-    Path("recording.py").write_bytes("".join(pieces).encode())
-    result = subprocess.run([os.environ["PROGRAM"], "recording.py"], capture_output=True)
-    assert (result.returncode, result.stderr) == (0, b""), result.stderr
-    assert result.stdout.count(WITNESS.encode()) <= 2 * len(pieces), "a run below some statement wasn't folded"
+    assert folded("".join(pieces)).count(WITNESS.encode()) <= 2 * len(pieces), "a run below some statement wasn't folded"
 
 
 def check_drawn(seed, recorder, *options):
     recording = random_recording(random.Random(seed), recorder)
     assert is_python(recording), f"seed {seed}: this test drew something that isn't Python"
-    Path("recording.py").write_bytes(recording.encode())
-    result = subprocess.run([os.environ["PROGRAM"], "recording.py", *options], capture_output=True)
-    assert (result.returncode, result.stderr) == (0, b""), f"seed {seed} {options}: {result.stderr}"
-    script = result.stdout.decode()
+    script = folded(recording, *options, label=f"seed {seed}").decode()
     assert is_python(script), f"seed {seed} {options}: the script isn't Python"
     assert script.count(WITNESS) * 9 == recording.count(WITNESS), f"seed {seed} {options}: a plain run wasn't folded"
 

@@ -4,13 +4,12 @@
 If ASCII text can mean something else in it, the recording has to be refused. Otherwise it has to fold.
 """
 import encodings
-import os
 import pkgutil
-import subprocess
-from pathlib import Path
+
+from helpers.program import run
 
 TOPS = ["# coding: {}\n", "#!python\n# -*- coding: {} -*-\n", "\r\n\t# vim: fileencoding={}\r\n", "#\r#coding:{}\r"]
-CALLS, LOOP = "canvas.undo()\n" * 9, "for _ in range(9):"
+CALLS, LOOP = "canvas.undo()\n" * 9, b"for _ in range(9):"
 
 
 def can_disguise(name):
@@ -24,11 +23,10 @@ def can_disguise(name):
 
 
 def is_refused(recording):
-    Path("recording.py").write_bytes(recording.encode())
-    result = subprocess.run([os.environ["PROGRAM"], "recording.py"], capture_output=True, text=True)
+    result = run(recording)
     if result.returncode == 0 and LOOP in result.stdout:
         return False
-    assert (result.returncode, result.stdout) == (2, "") and "coding" in result.stderr, result
+    assert (result.returncode, result.stdout) == (2, b"") and b"coding" in result.stderr, result
     return True
 
 

@@ -1,10 +1,9 @@
 #!/usr/bin/env python3
 """Draws loops, records their calls, and compares the folded script's size with the loops'."""
-import os
 import random
-import subprocess
 import sys
-from pathlib import Path
+
+from helpers.program import folded
 
 # Each ? is a value.
 CALLS = [
@@ -111,8 +110,7 @@ def main(count=150):
     for seed in range(count):
         loops = random_script(random.Random(seed))
         recording = recording_of(loops)
-        Path("recording.py").write_text(recording)
-        script = subprocess.check_output([os.environ["PROGRAM"], "recording.py"], text=True)
+        script = folded(recording).decode()
         assert recording_of(script) == recording, f"seed {seed}: the calls differ"
         if len(script) > len(loops):
             misses[seed] = len(script) - len(loops)

@@ -2,12 +2,11 @@
 """Draws loops with f-strings, constants and variables, records them, and compares the --names script's size."""
 import ast
 import itertools
-import os
 import random
 import re
-import subprocess
 import sys
-from pathlib import Path
+
+from helpers.program import folded
 
 # The search is a heuristic. These are the seeds that it's known to miss, and by how many bytes.
 KNOWN_MISSES = {}
@@ -82,8 +81,8 @@ def main(count=60):
     misses = {}
     for seed in [*range(count), 384]:  # In the last, only the finished nest shows that its innermost loop pays.
         loop = Loop(random.Random(seed), [])
-        Path("recording.py").write_text("".join(row + "\n" for row in loop.recorded({}, itertools.count(1))))
-        script = subprocess.check_output([os.environ["PROGRAM"], "recording.py", "--names"], text=True)
+        recording = "".join(row + "\n" for row in loop.recorded({}, itertools.count(1)))
+        script = folded(recording, "--names", label=f"seed {seed}").decode()
         assert not re.search(r"\b(group|layer|mask)[0-9]", script), f"seed {seed}: a round was left out"
         if (excess := size_of(script) - size_of("\n".join(loop.written()))) > 0:
             misses[seed] = excess

@@ -1,11 +1,9 @@
 #!/usr/bin/env python3
 """Draws the nests that known_loops.py seldom does. Compares each script's size with its loops'."""
-import os
 import random
-import subprocess
 import sys
-from pathlib import Path
 
+from helpers.program import folded
 from known_loops import recording_of
 
 # The search is a heuristic. These are the nests that it's known to miss, and by how many bytes.
@@ -64,8 +62,7 @@ def main(count=25):
         for seed in range(count):
             loops = "".join(line + "\n" for line in draw(random.Random(seed)))
             recording = recording_of(loops)
-            Path("recording.py").write_text(recording)
-            script = subprocess.check_output([os.environ["PROGRAM"], "recording.py"], text=True)
+            script = folded(recording).decode()
             assert recording_of(script) == recording, f"{draw.__name__} {seed}: the calls differ"
             if len(script) > len(loops):
                 misses[f"{draw.__name__} {seed}"] = len(script) - len(loops)

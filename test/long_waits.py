@@ -1,11 +1,8 @@
 #!/usr/bin/env python3
 """Dashed lines and dragged shapes repeat at every scale, and each has to fold in half a minute."""
 import math
-import os
-import resource
-import subprocess
-import time
-from pathlib import Path
+
+from helpers.program import timed
 
 MAX_SECONDS = 30
 
@@ -36,11 +33,8 @@ def dragged(shape, across, down, written):
 
 
 def check(name, recording, max_size, *options):
-    """Limits the search's time on a processor, which other work hardly changes. Returns the whole wait."""
-    Path("recording.py").write_text(recording)
-    before, start = resource.getrusage(resource.RUSAGE_CHILDREN).ru_utime, time.monotonic()
-    script = subprocess.check_output([os.environ["PROGRAM"], "recording.py", *options], timeout=5 * MAX_SECONDS)
-    seconds, wait = resource.getrusage(resource.RUSAGE_CHILDREN).ru_utime - before, time.monotonic() - start
+    """Limits the search's time on a processor, and the script's size. Returns the whole wait."""
+    script, seconds, wait = timed(recording, *options, timeout=5 * MAX_SECONDS)
     print(f"{name}: {len(recording)} bytes became {len(script)} in {wait:.1f} s", flush=True)
     assert seconds < MAX_SECONDS, f"{name} took {seconds:.0f} s"
     assert len(script) <= max_size, f"{name} came to {len(script)} bytes"

@@ -5,14 +5,13 @@ Comments are logged as if they were calls, and the rows outside the loops are co
 """
 import ast
 import io
-import os
 import random
 import re
-import subprocess
 import sys
 import tokenize
 import types
-from pathlib import Path
+
+from helpers.program import folded
 
 # Each ? is a value.
 STATEMENTS = [
@@ -221,18 +220,12 @@ def random_recording(rng):
     return written(PRELUDE) + body, [b"\n" + written(aside, indent) for aside in asides]
 
 
-def folded(recording, seed):
-    Path("recording.py").write_bytes(recording)
-    result = subprocess.run([os.environ["PROGRAM"], "recording.py"], capture_output=True)
-    assert result.returncode == 0, f"seed {seed}: {result.stderr}"
-    return result.stdout
-
-
 def check_hidden_names(count):
     for seed in range(count):
         before, after = SURROUNDINGS[seed % len(SURROUNDINGS)]
         recording = b"%b\n%b%b\n" % (before.encode(), random_recording(random.Random(seed))[0], after.encode())
-        assert calls_of(folded(recording, seed)) == calls_of(recording), f"seed {seed}: a hidden name changed a call"
+        script = folded(recording, label=f"seed {seed}")
+        assert calls_of(script) == calls_of(recording), f"seed {seed}: a hidden name changed a call"
 
 
 def check_star_imports(count):
@@ -243,7 +236,7 @@ def check_star_imports(count):
         pieces = [*imports, *("\n".join(random_macro(rng, 1)([0]) + random_washes(rng)) for _ in range(3))]
         rng.shuffle(pieces)
         recording = (PRELUDE + "\n".join(pieces) + "\n").encode()
-        script = folded(recording, seed)
+        script = folded(recording, label=f"seed {seed}")
         assert calls_of(script * 2) == calls_of(recording * 2), f"seed {seed}: an import * changed a call"
         assert len(script) < len(recording) or script == recording, f"seed {seed}: the script grew"
         if set(imports) <= set(STAR_IMPORTS[:3]):
@@ -259,7 +252,7 @@ def main(count=60):
     recorded_size = folded_size = 0
     for seed in range(count):
         recording, asides = random_recording(random.Random(seed))
-        script = folded(recording, seed)
+        script = folded(recording, label=f"seed {seed}")
         assert calls_of(script) == calls_of(recording), f"seed {seed}: the calls differ"
         assert calls_of(with_comments_as_calls(script)) == calls_of(with_comments_as_calls(recording)), (
             f"seed {seed}: the comments differ"

@@ -7,7 +7,7 @@ import sys
 import any_python
 import replay
 import replay_names
-from replay_names import folded
+from helpers.program import folded
 
 # A loop is its header, the bracket that closes its table, and whatever is indented further, apart from an aside.
 MARKED_LOOP = re.compile(
@@ -17,8 +17,8 @@ MARKED_LOOP = re.compile(
 
 def marked_loops(recording, calls_of, seed, *options):
     """Checks the script, and returns its new loops without their comments."""
-    script, rows = folded(recording.decode(), seed, "--mark", *options), recording.splitlines(keepends=True)
-    calls = calls_of(recording)
+    script = folded(recording, "--mark", *options, label=f"seed {seed}")
+    rows, calls = recording.splitlines(keepends=True), calls_of(recording)
     assert calls_of(script) == calls, f"seed {seed}: the calls differ"
     assert len(script) <= len(recording), f"seed {seed}: the script grew"
 
@@ -48,7 +48,7 @@ def main(count=20):
     for seed in range(count):
         recording, _ = replay.random_recording(random.Random(seed))
         loops = marked_loops(recording, calls_and_comments_of, seed)
-        unmarked = folded(recording.decode(), seed)
+        unmarked = folded(recording, label=f"seed {seed}")
         assert all(loop in unmarked for loop in loops), f"seed {seed}: the option changed a loop"
 
         recording, _ = replay_names.random_recording(random.Random(seed))

@@ -4,13 +4,12 @@
 Each call returns a new object, so a variable that holds the wrong one shows in the log.
 """
 import itertools
-import os
 import random
 import re
-import subprocess
 import sys
 import warnings
-from pathlib import Path
+
+from helpers.program import folded
 
 warnings.simplefilter("ignore")
 
@@ -134,18 +133,12 @@ def random_recording(rng):
     return text, kept
 
 
-def folded(recording, seed, *options):
-    Path("recording.py").write_bytes(recording.encode())
-    result = subprocess.run([os.environ["PROGRAM"], "recording.py", *options], capture_output=True)
-    assert result.returncode == 0, f"seed {seed}: {result.stderr}"
-    return result.stdout
-
-
 def main(count=60, first=0):
     plain_size = named_size = 0
     for seed in range(first, first + count):
         recording, kept = random_recording(random.Random(seed))
-        plain, script = folded(recording, seed), folded(recording, seed, "--names")
+        plain = folded(recording, label=f"seed {seed}")
+        script = folded(recording, "--names", label=f"seed {seed}")
         assert calls_of(script) == calls_of(recording), f"seed {seed}: the calls differ"
         assert len(script) <= len(plain), f"seed {seed}: the option lengthened the script"
         for name in kept:

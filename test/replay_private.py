@@ -4,7 +4,8 @@ import random
 import re
 import sys
 
-from replay_names import calls_of, folded
+from helpers.program import folded
+from replay_names import calls_of
 
 # Each ? is the recorded code. The prefix is what Python puts before a private name there.
 PLACES = [
@@ -52,7 +53,7 @@ def main(count=100):
     merge_count = 0
     for seed in range(count):
         recording = random_recording(random.Random(seed))
-        script = folded(recording, seed, "--names")
+        script = folded(recording, "--names", label=f"seed {seed}")
         assert calls_of(script) == calls_of(recording), f"seed {seed}: the calls differ"
         merge_count += bool(re.search(rb"__l_*(_2)? = tool.add\(. \+ i", script))
     assert merge_count > count / 10, f"only {merge_count} scripts merged their variables"

@@ -1,23 +1,12 @@
 #!/usr/bin/env python3
 """A stroke's pixels repeat at every scale. Each of these should fold in a second or two, as should names."""
 import math
-import os
 import random
 import re
-import resource
-import subprocess
-from pathlib import Path
+
+from helpers.program import timed
 
 LINES, MAX_SECONDS = 2000, 20
-
-
-def seconds_for(recording, *options):
-    """This is time on a processor, so other work on the machine hardly counts."""
-    Path("recording.py").write_text(recording)
-    before = resource.getrusage(resource.RUSAGE_CHILDREN).ru_utime
-    subprocess.run([os.environ["PROGRAM"], "recording.py", "-o", "script.py", *options], check=True)
-    return resource.getrusage(resource.RUSAGE_CHILDREN).ru_utime - before
-
 
 rng, strokes = random.Random(1), {}
 for _ in range(4):
@@ -28,7 +17,8 @@ strokes["a circle"] = [(300 * math.cos(at / 300), 300 * math.sin(at / 300)) for 
 strokes["a diagonal stroke"] = [(at, 0.618034 * at) for at in range(LINES)]
 
 for name, points in strokes.items():
-    seconds = seconds_for("".join(f"canvas.dab({round(x)}, {round(y)})\n" for x, y in points))
+    recording = "".join(f"canvas.dab({round(x)}, {round(y)})\n" for x, y in points)
+    seconds = timed(recording, "-o", "script.py").seconds
     assert seconds < MAX_SECONDS, f"{name} took {seconds:.0f} s"
 
 # Each # is a round's number, and each ? is any number.
@@ -40,5 +30,6 @@ ROUNDS = [
 ]
 for form in ROUNDS:
     rounds = (form.replace("#", str(at)) for at in range(LINES // form.count("\n")))
-    seconds = seconds_for(re.sub(r"\?", lambda _: str(rng.randrange(99)), "".join(rounds)), "--names")
+    recording = re.sub(r"\?", lambda _: str(rng.randrange(99)), "".join(rounds))
+    seconds = timed(recording, "-o", "script.py", "--names").seconds
     assert seconds < MAX_SECONDS / 4, f"{form!r} took {seconds:.0f} s"
