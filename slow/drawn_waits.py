@@ -11,7 +11,7 @@ from pathlib import Path
 
 sys.path.append(str(Path(__file__).resolve().parent.parent / "test"))
 
-from long_waits import MAX_SECONDS, as_path, as_polygon, check, dashed_lines, dragged, ring
+from helpers.waits import MAX_SECONDS, as_path, as_polygon, check, dashed_lines, dragged, ring
 
 
 def slope(rng):

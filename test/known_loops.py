@@ -3,7 +3,7 @@
 import random
 import sys
 
-from helpers.program import folded
+from helpers.known import check_sizes
 
 # Each ? is a value.
 CALLS = [
@@ -90,32 +90,8 @@ def random_script(rng):
     return "".join(line + "\n" for _ in range(rng.randint(1, 2)) for line in Loop(rng, [], set()).lines())
 
 
-def recording_of(script):
-    lines = []
-
-    class Tool:
-        def __getattr__(self, name):
-            def record(*arguments, **keywords):
-                texts = [*map(repr, arguments), *(f"{key}={value!r}" for key, value in keywords.items())]
-                lines.append(f"tool.{name}({', '.join(texts)})\n")
-
-            return record
-
-    exec(script, {"tool": Tool()})
-    return "".join(lines)
-
-
 def main(count=150):
-    misses = {}
-    for seed in range(count):
-        loops = random_script(random.Random(seed))
-        recording = recording_of(loops)
-        script = folded(recording).decode()
-        assert recording_of(script) == recording, f"seed {seed}: the calls differ"
-        if len(script) > len(loops):
-            misses[seed] = len(script) - len(loops)
-    assert misses == KNOWN_MISSES, f"these seeds came back longer than their loops, by so many bytes: {misses}"
+    check_sizes({seed: random_script(random.Random(seed)) for seed in range(count)}, KNOWN_MISSES)
 
 
-if __name__ == "__main__":
-    main(*map(int, sys.argv[1:]))
+main(*map(int, sys.argv[1:]))

@@ -89,5 +89,4 @@ def main(count=60):
     assert misses == KNOWN_MISSES, f"{len(misses)} loops came back longer, by so many bytes: {misses}"
 
 
-if __name__ == "__main__":
-    main(*map(int, sys.argv[1:]))
+main(*map(int, sys.argv[1:]))

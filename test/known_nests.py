@@ -3,8 +3,7 @@
 import random
 import sys
 
-from helpers.program import folded
-from known_loops import recording_of
+from helpers.known import check_sizes
 
 # The search is a heuristic. These are the nests that it's known to miss, and by how many bytes.
 KNOWN_MISSES = {"cycles 19": 103}
@@ -57,16 +56,12 @@ def cycles(rng):
 
 
 def main(count=25):
-    misses = {}
-    for draw in (grids, towers, cycles):
-        for seed in range(count):
-            loops = "".join(line + "\n" for line in draw(random.Random(seed)))
-            recording = recording_of(loops)
-            script = folded(recording).decode()
-            assert recording_of(script) == recording, f"{draw.__name__} {seed}: the calls differ"
-            if len(script) > len(loops):
-                misses[f"{draw.__name__} {seed}"] = len(script) - len(loops)
-    assert misses == KNOWN_MISSES, f"{len(misses)} nests came back longer than their loops, by so many bytes: {misses}"
+    nests = {
+        f"{draw.__name__} {seed}": "".join(line + "\n" for line in draw(random.Random(seed)))
+        for draw in (grids, towers, cycles)
+        for seed in range(count)
+    }
+    check_sizes(nests, KNOWN_MISSES)
 
 
 main(*map(int, sys.argv[1:]))
