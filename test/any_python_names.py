@@ -3,9 +3,9 @@
 import re
 import sys
 
-from any_python import NAMES, Recorder, check_drawn
+from helpers.grammar import NAMES, Recorder, check_drawn
 
-# These take the place of some of any_python.py's values. Each ? is a digit.
+# These take the place of some of the grammar's values. Each ? is a digit.
 NAMED_VALUES = [
     "A", "m.B", "(m) . C?", "(m  # c\n.D)", "-É", "[A, 'y?']", "'y?'", "'y0?'", "'{?}\\{'", "R'\\?\\''", '"""?"?"""',
     "'\\ud800?'",

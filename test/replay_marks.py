@@ -4,9 +4,7 @@ import random
 import re
 import sys
 
-import any_python
-import replay
-import replay_names
+from helpers import grammar, macros, named_macros
 from helpers.program import folded
 
 # A loop is its header, the bracket that closes its table, and whatever is indented further, apart from an aside.
@@ -40,22 +38,22 @@ def marked_loops(recording, calls_of, seed, *options):
 
 def calls_and_comments_of(script):
     """Leaves out the comments that --mark added."""
-    return replay.calls_of(replay.with_comments_as_calls(MARKED_LOOP.sub(rb"\4", script)))
+    return macros.calls_of(macros.with_comments_as_calls(MARKED_LOOP.sub(rb"\4", script)))
 
 
 def main(count=20):
     loop_count = 0
     for seed in range(count):
-        recording, _ = replay.random_recording(random.Random(seed))
+        recording, _ = macros.random_recording(random.Random(seed))
         loops = marked_loops(recording, calls_and_comments_of, seed)
         unmarked = folded(recording, label=f"seed {seed}")
         assert all(loop in unmarked for loop in loops), f"seed {seed}: the option changed a loop"
 
-        recording, _ = replay_names.random_recording(random.Random(seed))
-        loop_count += len(loops + marked_loops(recording.encode(), replay_names.calls_of, seed, "--names"))
+        recording, _ = named_macros.random_recording(random.Random(seed))
+        loop_count += len(loops + marked_loops(recording.encode(), named_macros.calls_of, seed, "--names"))
 
         # These can't be run, so it's the program's own final check that confirms their comments.
-        any_python.check_drawn(seed, any_python.Recorder, "--mark")
+        grammar.check_drawn(seed, grammar.Recorder, "--mark")
     assert loop_count > 4 * count, f"there were only {loop_count} loops"
 
 

@@ -4,8 +4,8 @@ import random
 import re
 import sys
 
+from helpers.named_macros import calls_of
 from helpers.program import folded
-from replay_names import calls_of
 
 # Each ? is the recorded code. The prefix is what Python puts before a private name there.
 PLACES = [
