@@ -1,10 +1,4 @@
-import ./helpers { lines_of, plain_style }
-import ./search
-
-fn folded(source: Str, edit effort: Effort) -> Text {
-  style = plain_style()
-  search.fold(lines_of(source), style, edit effort).map(part => style.text_of(part.code)).join("\n")
-}
+import ./helpers { lines_of, searched_with, text_of }
 
 fn dashes(count: Size, period: Int, slope: Int) -> Text {
   List
@@ -24,13 +18,13 @@ test "the search stops soon after its effort is gone, with the run folded" (
   set_time_limit(120s)
   source = dashes(280, period, slope)
   var effort = Effort(20_000_000, 10_000_000)
-  expect folded(source, edit effort).size < source.size * 3 / 4
+  expect text_of(searched_with(lines_of(source), edit effort)).size < source.size * 3 / 4
   expect effort.spent < 60_000_000
 }
 
 test "with no effort at all, lines that repeat are still folded" {
   var effort = Effort(0, 0)
-  expect folded(dashes(60, 2, 0), edit effort)
+  expect text_of(searched_with(lines_of(dashes(60, 2, 0)), edit effort))
     == "for i in range(30):\n    canvas.pixel(2 * i, 0)\n    canvas.erase(1 + 2 * i, 0)"
 }
 
@@ -43,6 +37,7 @@ test "a short nest gets its share, though a long dashed line comes first" {
     .join("")
 
   var ample = Effort(1_000_000_000, 0), scant = Effort(100_000_000, 0)
-  expect folded(dashes(400, 7, 382) + nest, edit scant).ends_with(folded(nest, edit ample))
+  alone = text_of(searched_with(lines_of(nest), edit ample))
+  expect text_of(searched_with(lines_of(dashes(400, 7, 382) + nest), edit scant)).ends_with(alone)
   expect scant.is_exhausted() and ample.affords(lookahead: 1)
 }

@@ -2,10 +2,8 @@
 // run and the measuring of its text with it, but nothing that suggests or chooses runs.
 import random
 import ./code { Code }
-import ./effort { Effort }
-import ./helpers { lines_of, plain_style }
+import ./helpers { lines_of, plain_style, searched, text_of }
 import ./roll
-import ./search
 
 fn size_of(items: [Code]) -> Int {
   style = plain_style()
@@ -115,13 +113,6 @@ fn drawn(seed: Int, size: Size) -> List<Code> {
 
   lines_of(lines[..size].join("\n"))
 }
-
-fn searched(lines: [Code]) -> List<Code> {
-  var effort = Effort.for_lines(lines)
-  search.fold(lines, plain_style(), edit effort).map(part => part.code)
-}
-
-fn text_of(items: [Code]) -> Text { items.map(item => plain_style().text_of(item)).join("\n") }
 
 test "on up to ten lines, no choice of unnested loops is shorter" (seed: u32) {
   lines = drawn(seed, each(4, 7, 10))

@@ -1,12 +1,7 @@
 import random
-import ./helpers { lines_of, plain_style }
+import ./helpers { lines_of, searched, text_of }
 
-fn folded(lines: [Text]) -> Text {
-  style = plain_style()
-  items = lines_of(lines.join("\n"))
-  var effort = Effort.for_lines(items)
-  fold(items, style, edit effort).map(part => style.text_of(part.code)).join("\n")
-}
+fn folded(lines: [Text]) -> Text { text_of(searched(lines_of(lines.join("\n")))) }
 
 fn dabs(values: [Int]) -> List<Text> { values.map(value => "canvas.dab({value})") }
 
