@@ -30,14 +30,14 @@ pub type Form =
   | merged(outward: Size, index: Size)
   | rows  // A table. If it has one column, its children are plain values.
   | row
-  | for_loop(Variables)  // Its children are the count or the rows, and then the body.
+  | for_loop(Supplies)  // Its children are the count or the rows, and then the body.
 
 // `key` leaves out the spaces around values, which a recorder may add to line up its columns.
 pub data Pattern { template: Template, key: Text }
 
-// `columns` has a suggested name for each column of the loop's table, and `stems` one for each
-// variable that it merges.
-pub data Variables { has_counter: Bool, columns: List<Text?>, stems: List<Text> = [] }
+// What a loop supplies to its body. `columns` has a suggested name for each column of its table,
+// and `stems` one for each numbered variable that it merges.
+pub data Supplies { has_counter: Bool, columns: List<Text?>, stems: List<Text> = [] }
 
 pub fn node(take form: Form, take children: List<Code> = [], span: Span = Span {}) -> Code {
   is_literal = form is :atom(_, _) | :numbered_text(_, _) | :container(_, _) | :rows | :row
@@ -162,7 +162,7 @@ pub fn shape_of(item: Code) -> Text {
     :merged(outward, index) => "merged {outward} {index}"
     :rows => "rows"
     :row => "row"
-    :for_loop(variables) => "for " + variables.stems.join(" ")
+    :for_loop(supplies) => "for " + supplies.stems.join(" ")
   }
 
   "{label}({item.children.map(shape_of).join(",")})"

@@ -52,13 +52,14 @@ fn write(out: Path?, folded: Str, original: Original) {
       or (to is none and Terminal.is_terminal(:output) returned true)
   }
 
-  if out is some(path) and has_saved_as_new(path, folded) { return }
+  if out is some(path) and try_to_save_new(path, folded) { return }
   if not is_shown(out) and original.is_at(destination(out)) { fail WouldOverwrite {} }
   io.save_or_print(out, add => add(folded))
 }
 
-// This replaces nothing, even if a file takes the name during the save.
-fn has_saved_as_new(path: Path, folded: Str) -> Bool {
+// Saves the script if the name is free, and returns whether it did. This replaces nothing, even if
+// a file takes the name during the save.
+fn try_to_save_new(path: Path, folded: Str) -> Bool {
   if io.stat_no_follow(path) is not none { return false }
   io.save_new(path, folded) catch io.Error { reason: :exists, .. } { return false }
   true

@@ -1,5 +1,5 @@
 // Writes code as Python, and names the loops' variables.
-import ./code { Code, Variables }
+import ./code { Code, Supplies }
 import ./padding { Padding }
 import ./recording { Template }
 
@@ -31,9 +31,9 @@ fn Style.in_full(self, name: Str) -> Text {
 
 // Whether any of the item's loops calls this one of Python's builtins.
 pub fn calls(item: Code, builtin: Str) -> Bool {
-  :for_loop(variables) = item.form else return false
-  (variables.columns.is_empty() and builtin == "range")
-    or (not variables.columns.is_empty() and variables.has_counter and builtin == "enumerate")
+  :for_loop(supplies) = item.form else return false
+  (supplies.columns.is_empty() and builtin == "range")
+    or (not supplies.columns.is_empty() and supplies.has_counter and builtin == "enumerate")
     or item.children.any(child => calls(child, builtin))
 }
 
@@ -83,7 +83,7 @@ fn Writer.write(edit self, item: Code) {
     :merged(outward, index) => @text.add(@merged_name(@scopes.size - 1 - outward, index))
     :rows => @write_list("[", @texts_inside(item.children), "]")
     :row => @write_row(item.children)
-    :for_loop(variables) => @write_loop(variables, item.children[0], item.children[1..])
+    :for_loop(supplies) => @write_loop(supplies, item.children[0], item.children[1..])
   }
 }
 
@@ -220,15 +220,15 @@ fn Writer.write_list(edit self, open: Str, texts: [Text], close: Str) {
   @text.add(close)
 }
 
-fn Writer.write_loop(edit self, variables: Variables, source: Code, body: [Code]) {
+fn Writer.write_loop(edit self, supplies: Supplies, source: Code, body: [Code]) {
   outer_names = copy @names
-  @reserve_stems(variables, body)
+  @reserve_stems(supplies, body)
   scope = Scope {
-    counter: if variables.has_counter { @take_name(counter_letters) } else { none },
-    columns: variables.columns.map(name => {
+    counter: if supplies.has_counter { @take_name(counter_letters) } else { none },
+    columns: supplies.columns.map(name => {
       if name is some(word) { @take_name([word]) } else { @take_name(column_letters) }
     }),
-    stems: variables.stems,
+    stems: supplies.stems,
   }
 
   @write_header(scope, source)
@@ -272,8 +272,8 @@ fn Writer.write_header(edit self, scope: Scope, source: Code) {
 }
 
 // Keeps counters and columns off the names of merged variables. None has a name like `desc_2`.
-fn Writer.reserve_stems(edit self, variables: Variables, body: [Code]) {
-  @names.in_scope.extend(variables.stems)
+fn Writer.reserve_stems(edit self, supplies: Supplies, body: [Code]) {
+  @names.in_scope.extend(supplies.stems)
   for item in body {
     if item.form is :for_loop(inner) { @reserve_stems(inner, item.children[1..]) }
   }

@@ -5,7 +5,7 @@ import ./recording { Units }
 fn counting(statement: Str, start: Units, step: Units, places: Size = 0) -> Code {
   counter = code.node(:counter(0, places), [code.integer(start), code.integer(step)])
   body = code.node(lines_of(statement)[0].form, [counter])
-  code.node(:for_loop(Variables { has_counter: true, columns: [] }), [code.integer(3), body])
+  code.node(:for_loop(Supplies { has_counter: true, columns: [] }), [code.integer(3), body])
 }
 
 fn body_of(item: Code) -> Text { plain_style().text_of(item).lines()[1].trim() }

@@ -1,6 +1,6 @@
 // Rolls a given run into one loop. What the rounds have in the same place is a column, and each
 // column becomes a constant, a counter, a column of the loop's table or a merged variable.
-import ./code { Code, Variables }
+import ./code { Code, Supplies }
 import ./counter { Counter }
 import ./recording { Span, Variable }
 import ./variables { Merges }
@@ -28,7 +28,7 @@ pub fn loop_of(items: [Code], period: Size) -> Code? {
   children.append(body)
   stems: List<Text> = header.merges.merged.map(column => column[0].stem)
   code.node(
-    :for_loop(Variables { has_counter: header.has_counter, columns: header.names, stems }),
+    :for_loop(Supplies { has_counter: header.has_counter, columns: header.names, stems }),
     children,
     code.span_of(items),
   )
@@ -124,7 +124,7 @@ fn part_name(item: Code, at: Size) -> Text? {
   match item.form {
     :statement(pattern) | :container(pattern, _) => pattern.template.holes[at].name
     :counter(_, _) => if at == 0 { "start" } else { "step" }
-    :for_loop(supplied) => if supplied.columns.is_empty() { "count" } else { "rows" }
+    :for_loop(supplies) => if supplies.columns.is_empty() { "count" } else { "rows" }
     :atom(_, _) | :numbered_text(_, _) | :comment(_) | :cell(_, _) | :rows | :row => none
     :variable(_) | :merged(_, _) => none
   }

@@ -509,7 +509,7 @@ class Layout:
     """A script's rows, counted from 0. A line is a comment, or the rows of actions that semicolons join."""
 
     def __init__(self, source):
-        self.has_mark = source.startswith(BYTE_ORDER_MARK)
+        self.has_byte_order_mark = source.startswith(BYTE_ORDER_MARK)
         self.rows = source.removeprefix(BYTE_ORDER_MARK).encode().splitlines(keepends=True)
         self.action_ends, self.loops = {}, {}  # These are by their first rows.
 
@@ -571,7 +571,7 @@ def keeps_text(script, recording, with_marks):
             row, recorded_row = row + 1, recorded_row + 1
         else:
             return False
-    return recorded_row == len(recording.rows) and script.has_mark == recording.has_mark
+    return recorded_row == len(recording.rows) and script.has_byte_order_mark == recording.has_byte_order_mark
 
 
 def match_loop(script, loop, recording, run_start):
