@@ -22,6 +22,17 @@ data WouldOverwrite {}
 type Original { path: Path, file: io.File, text: Text }
 
 fn Original.read(path: Path) -> Original {
+  // It keeps the path that it was given, and the file that it opened there and read.
+  claim if succeeds {
+    identical(result.path, path)
+      and (any io.open(opened) returned file {
+        identical(opened, path) and identical(file, result.file)
+      })
+      and any io.File.read_all(file) returned bytes {
+        identical(file, result.file) and bytes == result.text.bytes
+      }
+  }
+
   file = io.open(path)
   text = file.read_all().into_text() else fail file.error(:not_utf8)
   Original { path, file, text }
@@ -29,6 +40,13 @@ fn Original.read(path: Path) -> Original {
 
 // Whether `place` leads to the recording now, whatever that's called.
 fn Original.is_at(self, place: Path) -> Bool {
+  // It only says no if nothing is there, or if what's there was compared with both the file that
+  // was read and the one that has the recording's name now, and was neither.
+  claim if succeeds and not result {
+    io.stat(place) returned none
+      or (is_other_than(@file, place) and io.is_same_file(@path, place) returned false)
+  }
+
   there = io.stat(place) else return false
   if there.is_same_file(@file.stat()) or io.is_same_file(@path, place) { return true }
 
@@ -37,6 +55,15 @@ fn Original.is_at(self, place: Path) -> Bool {
     and there.size == @text.size
     and not io.exists(@path)
     and io.read(place) == @text.bytes
+}
+
+// What was found at `place` isn't the open file.
+spec fn is_other_than(file: io.File, place: Path) -> Bool {
+  any io.stat(looked_at) returned some(there) {
+    any io.File.stat(asked) returned own {
+      identical(looked_at, place) and identical(asked, file) and not there.is_same_file(own)
+    }
+  }
 }
 
 // Only `write` changes a file, and only `run` calls it.
@@ -75,6 +102,14 @@ fn run(options: Options) {
     any Original.read(_) returned original {
       identical(spared, original)
         and script.fold(original.text, options.names, options.mark) returned text
+    }
+  }
+
+  // Before that, the output was compared with the path that's read, unless it's the terminal.
+  claim before write(out, _, _) {
+    every Original.read(path) returned _ {
+      io.is_same_file(path, destination(out)) returned false
+        or (out is none and Terminal.is_terminal(:output) returned true)
     }
   }
 
