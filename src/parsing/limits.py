@@ -1,7 +1,6 @@
 """Python's limits on nesting, which both the recording and its folded script have to keep to."""
 import ast
 import re
-import tokenize
 from itertools import accumulate
 
 from stet import InvalidPython
@@ -47,6 +46,8 @@ def has_room_for_brackets(rows):
         return True  # Most lines are this simple.
     signs = re.findall(r"""[][(){}'"#]""", b"".join(rows).decode())
     if not {*signs}.isdisjoint("'\"#"):  # Some brackets may be in strings or comments.
+        import tokenize  # Few recordings need it, and it takes as long to load as this whole package.
+
         tokens = tokenize.generate_tokens((row.decode().lstrip() + "\n" for row in rows).__next__)
         signs = (token.string for token in tokens if token.type == tokenize.OP)
     return max(accumulate(((sign in "([{") - (sign in ")]}") for sign in signs), initial=0)) <= limit
