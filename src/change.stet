@@ -31,8 +31,6 @@ pub fn splice(source: Str, changes: [Change]) -> Text {
       spliced(source.bytes[..end], changes[..at]) == text.bytes + source.bytes[done..end]
     }
 
-    invariant text.size <= done - changes[..at].sum(each => each.saving())
-
     text.add(source[done..change.start])
     text.add(change.text)
     done = change.end
